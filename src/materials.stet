@@ -1,0 +1,97 @@
+// How enthalpy, in joules per cubic meter, gives a cell's temperature and liquid fraction.
+import ./quantities { Celsius, NonNegative, Positive }
+
+pub data Phase { specific_heat: Positive, conductivity: Positive }
+
+// A pure metal has its solidus equal to its liquidus.
+pub data Metal {
+  density: Positive,
+  latent_heat: Positive,
+  solidus: Celsius,
+  liquidus: Celsius,
+  solid: Phase,
+  liquid: Phase,
+} where solidus <= liquidus, "has its solidus above its liquidus"
+
+// Anything that never melts: sand, a chill or an insulating sleeve.
+pub data MoldMaterial {
+  density: Positive,
+  specific_heat: Positive,
+  conductivity: Positive,
+  contact_resistance: NonNegative = 0.0,  // This applies where it touches the metal.
+}
+
+pub type Material = metal(Metal) | mold(MoldMaterial)
+
+// A metal's enthalpy is 0 when it has just frozen, and this when it has just melted.
+pub fn Metal.melted_enthalpy(self) -> F64 {
+  mean_specific_heat = (@solid.specific_heat + @liquid.specific_heat) / 2.0
+  @density * (@latent_heat + mean_specific_heat * (@liquidus - @solidus))
+}
+
+pub fn Metal.liquid_fraction(self, enthalpy: F64) -> F64 {
+  (enthalpy / @melted_enthalpy()).clamp(0.0, 1.0)
+}
+
+fn Metal.temperature(self, enthalpy: F64) -> F64 {
+  melted = @melted_enthalpy()
+  if enthalpy <= 0.0 {
+    return @solidus + enthalpy / (@density * @solid.specific_heat)
+  }
+
+  if enthalpy < melted { return @solidus + (@liquidus - @solidus) * enthalpy / melted }
+  @liquidus + (enthalpy - melted) / (@density * @liquid.specific_heat)
+}
+
+// A pure metal that's exactly at its melting point is taken to be liquid.
+fn Metal.enthalpy(self, temperature: F64) -> F64 {
+  melted = @melted_enthalpy()
+  if temperature >= @liquidus {
+    return melted + @density * @liquid.specific_heat * (temperature - @liquidus)
+  }
+
+  if temperature > @solidus {
+    return melted * (temperature - @solidus) / (@liquidus - @solidus)
+  }
+
+  @density * @solid.specific_heat * (temperature - @solidus)
+}
+
+pub fn Material.enthalpy(self, temperature: F64) -> F64 {
+  match self {
+    :metal(metal) => metal.enthalpy(temperature)
+    :mold(_) => @heat_capacity() * temperature
+  }
+}
+
+pub fn Material.temperature(self, enthalpy: F64) -> F64 {
+  match self {
+    :metal(metal) => metal.temperature(enthalpy)
+    :mold(_) => enthalpy / @heat_capacity()
+  }
+}
+
+pub fn Material.liquid_fraction(self, enthalpy: F64) -> F64 {
+  match self {
+    :metal(metal) => metal.liquid_fraction(enthalpy)
+    :mold(_) => 0.0
+  }
+}
+
+pub fn Material.conductivity(self, enthalpy: F64) -> F64 {
+  match self {
+    :metal(metal) => {
+      fraction = metal.liquid_fraction(enthalpy)
+      fraction * metal.liquid.conductivity + (1.0 - fraction) * metal.solid.conductivity
+    }
+    :mold(mold) => mold.conductivity
+  }
+}
+
+// The enthalpy that warms the solid by one kelvin.
+pub fn Material.heat_capacity(self) -> F64 {
+  match self {
+    :metal(metal) => metal.density * metal.solid.specific_heat
+    :mold(mold) => mold.density * mold.specific_heat
+  }
+}
