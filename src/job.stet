@@ -1,0 +1,49 @@
+// The job file, which has all that the engineer supplies.
+import json { Json }
+import ./grid { Grid }
+import ./materials { Metal, MoldMaterial }
+import ./quantities { Celsius, Fraction, NonNegative, Positive }
+import ./shapes { Shape }
+
+pub data Job {
+  grid: Grid,
+  metal: Metal,
+  mold_materials: Map<Text, MoldMaterial> = Map(),
+  regions: List<Region>,
+  cooling: Cooling,
+  time: Timing,
+  tolerances: Tolerances = Tolerances {},
+  liquid_cutoff: Cutoff = 0.3,
+}
+
+Job is Json
+
+// `material` is "casting", "feeder" or the name of a mold material.
+pub data Region { material: Text, temperature: Celsius, shape: Shape }
+
+// An exposed face is cooled according to the way that it looks. One that has none is insulated.
+pub data Cooling { top: Surface? = none, side: Surface? = none, bottom: Surface? = none }
+pub data Surface { ambient: Celsius, heat_transfer: NonNegative, emissivity: Fraction = 0.0 }
+
+pub data Timing {
+  end: Positive,
+  report_every: Positive,
+  max_step: Positive = 1.0,
+  min_step: Positive = 1e-6,
+} where min_step <= max_step, "has its min_step above its max_step"
+
+pub data Tolerances {
+  residual: Positive = 1e-6,
+  energy: Positive = 1e-6,
+  pocket_time: Positive = 1e-3,
+  max_iterations: Iterations = 30,
+}
+
+pub type Iterations = Int where it >= 1, "must be 1 or more"
+pub type Cutoff = F64 where 0.0 <= it < 1.0, "must be 0 or more, and below 1"
+
+pub data InvalidJob { message: Text }
+
+pub fn parse(text: Str) -> Job {
+  json.decode_strict<Job>(text) catch e { fail InvalidJob { message: "{e}" } }
+}

@@ -1,0 +1,24 @@
+const wheel: [u8] = embed "../examples/wheel.json"
+
+fn refusal(original: Str, replacement: Str) -> Text {
+  _ = parse(wheel.utf8_lossy().replace(original, replacement)) catch e { return e.message }
+  "accepted"
+}
+
+test "a job is read, with defaults for what it leaves out" {
+  job = parse(wheel.utf8_lossy())
+  expect job.regions.size == 6 and job.metal.liquid.conductivity == 27.0
+  expect job.liquid_cutoff == 0.3 and job.time.min_step == 1e-6
+}
+
+test "a mistake is refused by name" {
+  expect refusal("7400", "0") == `"metal.density": must be above 0`
+  expect refusal("7400", each("1e999", `"NaN"`, `"Infinity"`)).contains("metal.density")
+  expect refusal("1450", "1600").contains("has its solidus above its liquidus")
+  expect refusal("1560", "-300").contains("regions[2].temperature")
+  expect refusal("emissivity", "emisivity").contains("line 27: emisivity isn't allowed")
+  expect refusal(`"columns": 76`, `"columns": 0`).contains("grid.columns")
+  expect refusal(`"max_step": 2`, `"min_step": 2`).contains("has its min_step above its max_step")
+  expect refusal(`"top": 0.08`, `"top": 0.05`).contains("bottom < top")
+  expect refusal(`"end": 7200,`, "").contains("time.end")
+}
