@@ -1,0 +1,107 @@
+// Which cells can be reached from which, going through faces.
+part paths_lemmas
+
+// Whether two cells share a face. Cells that meet only at a corner don't.
+pub spec fn touches(columns: Int, a: Int, b: Int) -> Bool {
+  columns > 0
+    and (b == a + columns
+      or a == b + columns
+      or (b == a + 1 and b % columns != 0)
+      or (a == b + 1 and a % columns != 0))
+}
+
+pub spec data Route { cells: List<Int> }
+
+// Whether a route begins at one of the starts, and goes from face to face through open cells.
+pub spec fn is_path(columns: Int, open: [Bool], starts: [Size], route: Route) -> Bool {
+  route.cells.size > 0
+    and (any start in starts { start == route.cells[0] })
+    and (every cell in route.cells { 0 <= cell < open.size and open[cell] })
+    and (every at in 1..route.cells.size { touches(columns, route.cells[at - 1], route.cells[at]) })
+}
+
+pub spec fn has_path(columns: Int, open: [Bool], starts: [Size], cell: Int) -> Bool {
+  any route: Route {
+    is_path(columns, open, starts, route) and route.cells[route.cells.size - 1] == cell
+  }
+}
+
+// Marks the cells that have a path from one of the starts, by a breadth-first search.
+pub fn reachable(columns: Size, open: [Bool], starts: [Size]) -> List<Bool> {
+  require columns > 0
+  require every start in starts { start < open.size }
+  claim result.size == open.size
+  claim every cell in 0..open.size { result[cell] == has_path(columns, open, starts, cell) }
+
+  var reached = List.filled(open.size, false), queue = List<Size>()
+  for at, start in starts {
+    invariant reached.size == open.size
+    invariant is_sound(columns, open, starts, reached)
+    invariant lists(queue, reached)
+
+    invariant every cell in starts[..at] {
+      if open[cell] { reached[cell] }
+    }
+
+    proof path_begins(columns, open, starts, start)
+    visit(start, open, edit reached, edit queue)
+  }
+
+  var done: Size = 0
+  while done < queue.size {
+    invariant reached.size == open.size and done <= queue.size
+    invariant is_sound(columns, open, starts, reached)
+    invariant lists(queue, reached)
+
+    invariant every cell in starts {
+      if open[cell] { reached[cell] }
+    }
+
+    invariant every at in 0..done { has_spread(columns, open, reached, queue[at]) }
+
+    cell = queue[done]
+    proof path_extends(columns, open, starts, cell, cell - 1)
+    proof path_extends(columns, open, starts, cell, cell + 1)
+    proof path_extends(columns, open, starts, cell, cell - columns)
+    proof path_extends(columns, open, starts, cell, cell + columns)
+    spread(columns, cell, open, edit reached, edit queue)
+    done += 1
+  }
+
+  proof no_path_escapes(columns, open, starts, reached)
+  reached
+}
+
+fn spread(
+  columns: Size,
+  cell: Size,
+  open: [Bool],
+  edit reached: List<Bool>,
+  edit queue: List<Size>,
+) {
+  require columns > 0 and cell < open.size and reached.size == open.size
+  claim reached.size == open.size
+  claim every other in 0..open.size {
+    reached[other] == ((old reached)[other] or (open[other] and touches(columns, cell, other)))
+  }
+
+  claim (old queue).is_prefix_of(queue)
+  claim if lists(old queue, old reached) { lists(queue, reached) }
+
+  if cell % columns != 0 { visit(cell - 1, open, edit reached, edit queue) }
+  if (cell + 1) % columns != 0 and cell + 1 < open.size {
+    visit(cell + 1, open, edit reached, edit queue)
+  }
+
+  if cell >= columns { visit(cell - columns, open, edit reached, edit queue) }
+  if cell + columns < open.size { visit(cell + columns, open, edit reached, edit queue) }
+}
+
+fn visit(cell: Size, open: [Bool], edit reached: List<Bool>, edit queue: List<Size>) {
+  claim if lists(old queue, old reached) { lists(queue, reached) }
+
+  if open[cell] and not reached[cell] {
+    reached[cell] = true
+    queue.push(cell)
+  }
+}
