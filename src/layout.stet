@@ -1,0 +1,132 @@
+// Draws a job's regions on its grid.
+import ./grid { Face, Grid }
+import ./job { Cooling, InvalidJob, Job, Surface }
+import ./materials { Material, Metal }
+import ./paths { reachable }
+
+// Air is open to the surroundings. A cavity is empty space that isn't, and carries no heat.
+pub table Role | is_metal: Bool {
+  air          | false
+  cavity       | false
+  mold         | false
+  casting      | true
+  feeder       | true
+}
+
+pub data CooledFace { cell: Size, face: Face, surface: Surface }
+
+// The first three lists have an item for each cell.
+pub data Layout {
+  roles: List<Role>,
+  materials: List<Material?>,
+  start_enthalpy: List<F64>,
+  cooled_faces: List<CooledFace>,
+  grid: Grid,
+  metal: Metal,
+}
+
+pub fn Layout.new(job: Job) -> Layout {
+  for name in ["casting", "feeder"] {
+    if job.mold_materials.has(name) {
+      fail InvalidJob { message: "a mold material can't be named \"{name}\"" }
+    }
+  }
+
+  count = job.grid.cell_count()
+  var layout = Layout {
+    roles: List.filled(count, Role.cavity),
+    materials: List<Material?>.filled(count, none),
+    start_enthalpy: List.filled(count, 0.0),
+    cooled_faces: [],
+    grid: job.grid,
+    metal: job.metal,
+  }
+
+  // A later region covers an earlier one, so it gets the first choice of cells.
+  for index in reverse 0..job.regions.size { layout.fill_region(job, index) }
+  for role in [Role.casting, Role.feeder] {
+    if not layout.roles.has(role) {
+      fail InvalidJob { message: "\"regions\": needs one whose material is \"{role.name}\"" }
+    }
+  }
+
+  layout.let_air_in()
+  layout.cool_exposed_faces(job.cooling)
+  layout
+}
+
+pub fn Layout.cells_where(self, test: fn(Size) -> Bool) -> List<Size> {
+  var cells = List<Size>()
+  for cell in 0..@roles.size {
+    if test(cell) { cells.push(cell) }
+  }
+
+  cells
+}
+
+pub fn Layout.metal_cells(self) -> List<Size> { @cells_where(cell => @roles[cell].is_metal) }
+
+fn Layout.fill_region(edit self, job: Job, index: Size) {
+  region = job.regions[index]
+  (role, material) = filling(job, region.material)
+    else fail invalid_region(index, "no material is named \"{region.material}\"")
+  if not region.shape.fits_in(@grid) { fail invalid_region(index, "reaches outside the grid") }
+
+  enthalpy = material.enthalpy(region.temperature)
+  if not material.temperature(enthalpy).is_finite() {
+    fail invalid_region(index, "its heat content is too large or too small to compute with")
+  }
+
+  cells =
+    @cells_where(cell => @roles[cell] is :cavity and region.shape.contains(@grid.center(cell)))
+  if cells.is_empty() {
+    fail invalid_region(index, "has no cell, as the grid is too coarse or later regions cover it")
+  }
+
+  for cell in cells {
+    @roles[cell] = role
+    @materials[cell] = material
+    @start_enthalpy[cell] = enthalpy
+  }
+}
+
+fn invalid_region(index: Size, reason: Str) -> InvalidJob {
+  InvalidJob { message: "\"regions[{index}]\": {reason}" }
+}
+
+fn filling(job: Job, name: Str) -> (Role, Material)? {
+  match name {
+    "casting" => (Role.casting, Material.metal(job.metal))
+    "feeder" => (Role.feeder, Material.metal(job.metal))
+    else => (Role.mold, Material.mold(try job.mold_materials.get(name)))
+  }
+}
+
+fn Layout.let_air_in(edit self) {
+  edge = @cells_where(cell => Face.all.any(face => @is_exposed(cell, face)))
+  is_air = reachable(@grid.columns, @roles.map(role => role is :cavity), edge)
+  for cell in 0..is_air.size {
+    if is_air[cell] { @roles[cell] = :air }
+  }
+}
+
+fn Layout.is_exposed(self, cell: Size, face: Face) -> Bool {
+  other = @grid.neighbor(cell, face) else return face is not :inner
+  @roles[other] is :air
+}
+
+fn Layout.cool_exposed_faces(edit self, cooling: Cooling) {
+  for cell in @cells_where(each => @materials[each] is not none) {
+    for face in Face.all {
+      cooled_by = match face {
+        :inner | :outer => cooling.side
+        :bottom => cooling.bottom
+        :top => cooling.top
+      }
+
+      if cooled_by is some(surface) and @is_exposed(cell, face) {
+        @cooled_faces.push(CooledFace { cell, face, surface })
+      }
+    }
+  }
+}
