@@ -1,0 +1,96 @@
+// The ways that heat can flow, between cells and out to the surroundings.
+import ./grid { Face }
+import ./job { Surface }
+import ./layout { CooledFace, Layout }
+import ./materials { Material }
+import ./quantities { absolute_zero }
+
+const stefan_boltzmann = 5.670374419e-8
+
+// Conductances, in watts per kelvin, from each cell to the next one out and to the one above.
+pub data Network { columns: Size, outward: List<F64>, upward: List<F64>, outlets: List<Outlet> }
+pub data Outlet { cell: Size, conductance: F64, ambient: F64 }
+
+pub fn Network.new(layout: Layout, enthalpy: [F64]) -> Network {
+  Network {
+    columns: layout.grid.columns,
+    outward: List.filled_by(enthalpy.size, cell => conductance(layout, enthalpy, cell, :outer)),
+    upward: List.filled_by(enthalpy.size, cell => conductance(layout, enthalpy, cell, :top)),
+    outlets: layout.cooled_faces.map(cooled => outlet(layout, enthalpy[cooled.cell], cooled)),
+  }
+}
+
+// The net watts that flow into each cell.
+pub fn Network.inflows(self, temperatures: [F64]) -> List<F64> {
+  var inflows = List.filled(temperatures.size, 0.0)
+  exchange(@outward, 1, temperatures, edit inflows)
+  exchange(@upward, @columns, temperatures, edit inflows)
+  for each in @outlets { inflows[each.cell] -= each.flow(temperatures) }
+  inflows
+}
+
+// The watts that leave through all of the cooled faces.
+pub fn Network.surface_loss(self, temperatures: [F64]) -> F64 {
+  @outlets.sum(each => each.flow(temperatures))
+}
+
+fn Outlet.flow(self, temperatures: [F64]) -> F64 { @conductance * (temperatures[@cell] - @ambient) }
+
+fn exchange(conductances: [F64], stride: Size, temperatures: [F64], edit inflows: [F64]) {
+  for cell in 0..temperatures.size - stride {
+    flow = conductances[cell] * (temperatures[cell] - temperatures[cell + stride])
+    inflows[cell] -= flow
+    inflows[cell + stride] += flow
+  }
+}
+
+// Half of each cell and the contact between them are resistances in series.
+fn conductance(layout: Layout, enthalpy: [F64], cell: Size, face: Face) -> F64 {
+  other = layout.grid.neighbor(cell, face) else return 0.0
+  near = layout.materials[cell] else return 0.0
+  far = layout.materials[other] else return 0.0
+  distance = layout.grid.distance_to(face)
+  halves =
+    distance / near.conductivity(enthalpy[cell]) + distance / far.conductivity(enthalpy[other])
+  layout.grid.area(cell, face) / (halves + contact_resistance(near, far))
+}
+
+fn contact_resistance(near: Material, far: Material) -> F64 {
+  match (near, far) {
+    (:metal(_), :mold(mold)) | (:mold(mold), :metal(_)) => mold.contact_resistance
+    else => 0.0
+  }
+}
+
+fn outlet(layout: Layout, enthalpy: F64, cooled: CooledFace) -> Outlet {
+  material = layout.materials[cooled.cell] else panic("only a filled cell is cooled")
+  resistance = layout.grid.distance_to(cooled.face) / material.conductivity(enthalpy)
+  skin = skin_temperature(cooled.surface, material.temperature(enthalpy), resistance)
+  film = film_coefficient(cooled.surface, skin)
+  Outlet {
+    cell: cooled.cell,
+    conductance: layout.grid.area(cooled.cell, cooled.face) * film / (1.0 + film * resistance),
+    ambient: cooled.surface.ambient,
+  }
+}
+
+// Convection and radiation together, per square meter and per kelvin above the ambient.
+fn film_coefficient(surface: Surface, skin: F64) -> F64 {
+  hot = skin - absolute_zero
+  cold = surface.ambient - absolute_zero
+  radiation = surface.emissivity * stefan_boltzmann * (hot * hot + cold * cold) * (hot + cold)
+  surface.heat_transfer + radiation
+}
+
+// Finds by bisection the temperature at which a face sheds just what its cell conducts to it.
+// Radiating at the cell's own temperature would overcool a poor conductor such as sand.
+fn skin_temperature(surface: Surface, center: F64, resistance: F64) -> F64 {
+  var low = min(center, surface.ambient), high = max(center, surface.ambient)
+  for _ in 0..24 {
+    skin = (low + high) / 2.0
+    shed = film_coefficient(surface, skin) * (skin - surface.ambient)
+    if shed * resistance > center - skin { high = skin } else { low = skin }
+  }
+
+  (low + high) / 2.0
+}
