@@ -20,11 +20,26 @@ pub fn Network.new(layout: Layout, enthalpy: [F64]) -> Network {
   }
 }
 
-// The net watts that flow into each cell.
-pub fn Network.inflows(self, temperatures: [F64]) -> List<F64> {
+// The sum of the conductances around each cell.
+pub fn Network.total_conductances(self) -> List<F64> {
+  var totals = List.filled_by(@outward.size, cell => @outward[cell] + @upward[cell])
+  for cell in 1..totals.size { totals[cell] += @outward[cell - 1] }
+  for cell in @columns..totals.size { totals[cell] += @upward[cell - @columns] }
+  for each in @outlets { totals[each.cell] += each.conductance }
+  totals
+}
+
+// The net watts that flow into each cell from its neighbors.
+pub fn Network.conducted(self, temperatures: [F64]) -> List<F64> {
   var inflows = List.filled(temperatures.size, 0.0)
   exchange(@outward, 1, temperatures, edit inflows)
   exchange(@upward, @columns, temperatures, edit inflows)
+  inflows
+}
+
+// The net watts that flow into each cell, from the surroundings too.
+pub fn Network.inflows(self, temperatures: [F64]) -> List<F64> {
+  var inflows = @conducted(temperatures)
   for each in @outlets { inflows[each.cell] -= each.flow(temperatures) }
   inflows
 }

@@ -95,3 +95,25 @@ pub fn Material.heat_capacity(self) -> F64 {
     :mold(mold) => mold.density * mold.specific_heat
   }
 }
+
+// A range of enthalpy over which the temperature is a straight line, and that line's slope.
+pub data Segment { low: F64, high: F64, slope: F64 }
+
+// At a corner of the curve, returns the segment that the cell is heading into.
+pub fn Material.segment(self, enthalpy: F64, is_heating: Bool) -> Segment {
+  infinity = F64.infinity()
+  solid_slope = 1.0 / @heat_capacity()
+  :metal(metal) = self else return Segment { low: -infinity, high: infinity, slope: solid_slope }
+  melted = metal.melted_enthalpy()
+  if enthalpy > melted or (is_heating and enthalpy == melted) {
+    Segment {
+      low: melted,
+      high: infinity,
+      slope: 1.0 / (metal.density * metal.liquid.specific_heat),
+    }
+  } else if enthalpy > 0.0 or (is_heating and enthalpy == 0.0) {
+    Segment { low: 0.0, high: melted, slope: (metal.liquidus - metal.solidus) / melted }
+  } else {
+    Segment { low: -infinity, high: 0.0, slope: solid_slope }
+  }
+}

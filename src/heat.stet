@@ -1,0 +1,163 @@
+// Takes one backward Euler step of the heat equation, by Newton's method on the cells' enthalpies.
+// Conductances are those at the start of the step.
+import ./conduction { Network }
+import ./job { Tolerances }
+import ./layout { Layout }
+import ./linear { Matrix }
+import ./materials { Segment }
+
+// `lost` is the joules that have left through the surface since the start.
+pub data Heat { enthalpy: List<F64>, lost: F64 }
+
+pub data Errors {
+  // The heat that's unaccounted for in the worst cell, as the kelvins that it would warm it by.
+  residual: F64,
+  // The heat that's been made or lost since the start, as a share of all the metal's latent heat.
+  energy: F64,
+}
+
+// An error that's not a number is never within tolerance.
+pub fn Errors.are_within(self, tolerances: Tolerances) -> Bool {
+  @residual <= tolerances.residual and @energy <= tolerances.energy
+}
+
+pub data Attempt { heat: Heat, errors: Errors, iterations: Int }
+
+// Returns the last iteration whether or not it converged, for the caller to accept or reject.
+pub fn attempt_step(layout: Layout, start: Heat, seconds: F64, tolerances: Tolerances) -> Attempt {
+  equations = Equations {
+    layout,
+    start,
+    seconds,
+    network: Network(layout, start.enthalpy),
+    volumes: List.filled_by(start.enthalpy.size, cell => layout.grid.volume(cell)),
+  }
+
+  var guess = equations.evaluate(start.enthalpy), iterations = 0
+  while iterations < tolerances.max_iterations {
+    iterations += 1
+    previous = guess.errors.residual
+    is_last = iterations == tolerances.max_iterations
+    reduction = linear_reduction(previous, tolerances.residual, is_last)
+    guess = equations.evaluate(equations.improve(guess, reduction))
+    if has_converged(guess.errors, previous, tolerances) { break }
+  }
+
+  Attempt { heat: guess.heat, errors: guess.errors, iterations }
+}
+
+// The energy error adds up over the run. Once half of its tolerance is spent, a step iterates for
+// as long as that helps, or a later one could be left with no room even for rounding.
+fn has_converged(errors: Errors, previous_residual: F64, tolerances: Tolerances) -> Bool {
+  has_stalled = errors.residual >= previous_residual / 2.0
+  errors.are_within(tolerances) and (errors.energy <= tolerances.energy / 2.0 or has_stalled)
+}
+
+// An exact linear solve is wasted if cells then change phase, so only the last has to go all the
+// way.
+fn linear_reduction(residual: F64, tolerance: F64, is_last: Bool) -> F64 {
+  if is_last { return 1e-14 }
+  (0.01 * tolerance / residual).clamp(1e-3, 1e-2)
+}
+
+type Equations {
+  layout: read Layout,
+  start: read Heat,
+  seconds: F64,
+  network: Network,
+  volumes: List<F64>,
+}
+
+// `surplus` is the joules that flow into each cell during the step, less those that it stores.
+type Guess { heat: Heat, surplus: List<F64>, errors: Errors }
+
+fn Equations.evaluate(self, take enthalpy: List<F64>) -> Guess {
+  var temperatures = List.filled(enthalpy.size, 0.0)
+  for cell, filling in @layout.materials {
+    if filling is some(material) { temperatures[cell] = material.temperature(enthalpy[cell]) }
+  }
+
+  inflows = @network.inflows(temperatures)
+  surplus = List.filled_by(enthalpy.size, cell => {
+    inflows[cell] * @seconds - @volumes[cell] * (enthalpy[cell] - @start.enthalpy[cell])
+  })
+
+  heat = Heat { enthalpy, lost: @start.lost + @network.surface_loss(temperatures) * @seconds }
+  errors = Errors { residual: @residual(surplus), energy: @energy_error(heat) }
+  Guess { heat, surplus, errors }
+}
+
+fn Equations.residual(self, surplus: [F64]) -> F64 {
+  var worst = 0.0
+  for cell, filling in @layout.materials {
+    material = filling else continue
+    kelvins = surplus[cell].abs() / (@volumes[cell] * material.heat_capacity())
+    if kelvins.is_nan() { return kelvins }
+    if kelvins > worst { worst = kelvins }
+  }
+
+  worst
+}
+
+fn Equations.energy_error(self, heat: Heat) -> F64 {
+  var gained = 0.0, metal_volume = 0.0
+  for cell, volume in @volumes {
+    gained += volume * (heat.enthalpy[cell] - @layout.start_enthalpy[cell])
+    if @layout.roles[cell].is_metal { metal_volume += volume }
+  }
+
+  (gained + heat.lost).abs() / (metal_volume * @layout.metal.density * @layout.metal.latent_heat)
+}
+
+// One Newton iteration. A cell stops at the end of its segment of the enthalpy curve, since the
+// slope is wrong beyond it, and would otherwise jump back and forth over the freezing range.
+fn Equations.improve(self, guess: Guess, reduction: F64) -> List<F64> {
+  enthalpy = guess.heat.enthalpy
+  segments = List.filled_by(enthalpy.size, cell => {
+    material = @layout.materials[cell] else return Segment { low: 0.0, high: 0.0, slope: 0.0 }
+    material.segment(enthalpy[cell], is_heating: guess.surplus[cell] > 0.0)
+  })
+
+  right_side = List.filled_by(enthalpy.size, cell => {
+    if is_flat(segments[cell]) { 0.0 } else { guess.surplus[cell] / @seconds }
+  })
+
+  warming = @matrix(segments).solve(right_side, reduction)
+  extra_inflows = @network.conducted(warming)
+
+  List.filled_by(enthalpy.size, cell => {
+    segment = segments[cell]
+    change = if is_flat(segment) {
+      (guess.surplus[cell] + extra_inflows[cell] * @seconds) / @volumes[cell]
+    } else {
+      warming[cell] / segment.slope
+    }
+
+    (enthalpy[cell] + change).clamp(segment.low, segment.high)
+  })
+}
+
+// A pure metal's temperature is fixed while it freezes, so it's left out of the linear equations.
+// So is an empty cell.
+fn is_flat(segment: Segment) -> Bool { segment.slope == 0.0 }
+
+// How many watts of surplus each cell loses for each kelvin that it or a neighbor warms.
+fn Equations.matrix(self, segments: [Segment]) -> Matrix {
+  columns = @network.columns
+  var diagonal = @network.total_conductances()
+  var outward = @network.outward, upward = @network.upward
+  for cell, segment in segments {
+    if not is_flat(segment) {
+      diagonal[cell] += @volumes[cell] / (@seconds * segment.slope)
+      continue
+    }
+
+    diagonal[cell] = 1.0
+    outward[cell] = 0.0
+    upward[cell] = 0.0
+    if cell >= 1 { outward[cell - 1] = 0.0 }
+    if cell >= columns { upward[cell - columns] = 0.0 }
+  }
+
+  Matrix { columns, diagonal, outward, upward }
+}
