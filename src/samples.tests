@@ -3,6 +3,7 @@ import ./grid { Grid }
 import ./job { Cooling, Job, Region, Surface, Timing }
 import ./materials { Metal, MoldMaterial, Phase }
 import ./shapes { Cylinder }
+import ./simulation { Simulation }
 
 pub const pure = Metal {
   density: 2500.0,
@@ -55,3 +56,9 @@ pub fn drawn(rows: [Str]) -> Job {
 }
 
 fn cm(count: Int) -> F64 { F64(count) / 100.0 }
+
+pub fn finished(job: Job) -> Simulation {
+  var run = Simulation(job)
+  while run.time() < job.time.end and not run.is_frozen_for_good() { run.advance(job.time.end) }
+  run
+}

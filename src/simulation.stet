@@ -1,0 +1,118 @@
+// A run in progress: its accepted steps, and the freezing and the pockets that they've brought.
+import ./crossings { Crossing, Instant, crossings, simultaneous }
+import ./grid { Extent, Point }
+import ./job { Job }
+import ./layout { Layout }
+import ./pockets { Pool, Tracker }
+import ./stepper { Stepper }
+
+// A pool of liquid at the moment that it was cut off. `volume` is that of its cells' rings, and
+// `liquid_volume` leaves out the part of them that had already frozen.
+pub data Pocket {
+  time: F64,
+  was_fed: Bool,
+  center: Point,
+  extent: Extent,
+  volume: F64,
+  liquid_volume: F64,
+  cells: List<Size>,
+}
+
+pub type Simulation {
+  pub readonly layout: Layout,
+  pub readonly stepper: Stepper,
+  pub readonly tracker: Tracker,
+  pub readonly pockets: List<Pocket>,
+  pub readonly metal_cells: List<Size>,
+
+  // When each cell became wholly solid. It's none for a cell that isn't solid metal.
+  pub readonly frozen_at: List<F64?>,
+
+  // A cell counts as liquid while its enthalpy is above this.
+  liquid_level: F64,
+}
+
+pub fn Simulation.new(job: Job) -> Simulation {
+  layout = Layout(job)
+  enthalpy = layout.start_enthalpy
+  feeder = layout.cells_where(cell => layout.roles[cell] is :feeder)
+  var simulation = Simulation {
+    layout,
+    stepper: Stepper(layout, job.time, job.tolerances),
+    tracker: Tracker(job.grid.columns, enthalpy.size, feeder),
+    pockets: [],
+    metal_cells: layout.metal_cells(),
+    frozen_at: List<F64?>.filled(enthalpy.size, none),
+    liquid_level: job.liquid_cutoff * job.metal.melted_enthalpy(),
+  }
+
+  var liquid = List.filled(enthalpy.size, false)
+  for cell in layout.metal_cells() {
+    liquid[cell] = enthalpy[cell] > simulation.liquid_level
+    if enthalpy[cell] <= 0.0 { simulation.frozen_at[cell] = 0.0 }
+  }
+
+  simulation.note_pockets(liquid, 0.0, cell => enthalpy[cell])
+  simulation
+}
+
+pub fn Simulation.time(self) -> F64 { @stepper.time }
+
+// Takes one step, which ends no later than `until`.
+pub fn Simulation.advance(edit self, until: F64) {
+  require @time() < until
+
+  // A rejected step changes no cell, and adds no pocket or freezing time.
+  claim if fails { identical(self, old self) }
+
+  before = copy @stepper.heat.enthalpy
+  start = Instant { time: @time(), enthalpy: before }
+  @stepper.advance(@layout, until)
+  after = copy @stepper.heat.enthalpy
+  end = Instant { time: @time(), enthalpy: after }
+
+  for crossing in crossings(start, end, @metal_cells, 0.0) {
+    @frozen_at[crossing.cell] = if crossing.is_rising { none } else { crossing.time }
+  }
+
+  // Paths are checked at each change, since a pocket may form and freeze within one step.
+  changes = crossings(start, end, @metal_cells, @liquid_level)
+  var liquid = copy @tracker.liquid
+  for group in simultaneous(changes, @stepper.tolerances.pocket_time) {
+    for crossing in group { liquid[crossing.cell] = crossing.is_rising }
+    time = group[group.size - 1].time
+    share = (time - start.time) / (end.time - start.time)
+    @note_pockets(liquid, time, cell => before[cell] + share * (after[cell] - before[cell]))
+  }
+}
+
+fn Simulation.note_pockets(edit self, liquid: [Bool], time: F64, enthalpy: fn(Size) -> F64) {
+  grid = @layout.grid
+  for pool in @tracker.update(liquid) {
+    cells = pool.cells
+    @pockets.push(Pocket {
+      time,
+      was_fed: pool.was_fed,
+      center: grid.mean_position(cells),
+      extent: grid.extent(cells) else panic("a pool has at least one cell"),
+      volume: grid.total_volume(cells),
+      liquid_volume: cells.sum(
+        cell => grid.volume(cell) * @layout.metal.liquid_fraction(enthalpy(cell))
+      ),
+      cells,
+    })
+  }
+}
+
+// This is none for an empty cell.
+pub fn Simulation.temperature(self, cell: Size) -> F64? {
+  (try @layout.materials[cell]).temperature(@stepper.heat.enthalpy[cell])
+}
+
+// Whether all of the metal is solid, and nothing is hot enough to melt it again.
+pub fn Simulation.is_frozen_for_good(self) -> Bool {
+  if @metal_cells.any(cell => @frozen_at[cell] is none) { return false }
+  solidus = @layout.metal.solidus
+  hot_cells = @layout.cells_where(cell => @temperature(cell) is some(degrees) and degrees > solidus)
+  hot_cells.is_empty() and @layout.cooled_faces.all(cooled => cooled.surface.ambient <= solidus)
+}

@@ -1,0 +1,76 @@
+import math { pi }
+import ./job { Cooling, Surface, Timing }
+import ./samples { alloy, drawn, finished, pure, spray }
+
+const necked = ["FFFF", "FFFF", "FFFF", "FFFF", "C...", "C...", "C...", "CCC.", "CCC.", "CCC."]
+
+test "a casting that's cooled from below freezes toward its feeder, with no pocket" {
+  job = Job {
+    ..drawn(["FF", "CC", "CC", "CC"]),
+    cooling: Cooling { bottom: spray },
+    metal: each(pure, alloy),
+  }
+
+  run = finished(job)
+  expect run.is_frozen_for_good() and run.pockets.is_empty()
+  expect [0, 2, 4, 6].filter_map(cell => run.frozen_at[cell]).is_sorted()
+}
+
+test "a bar that freezes evenly isn't broken into pockets by rounding" {
+  job = Job {
+    ..drawn(["FFF", "CCC", "CCC", "CCC", "CCC"]),
+    cooling: Cooling { side: spray },
+    metal: each(pure, alloy),
+  }
+
+  expect finished(job).pockets.is_empty()
+}
+
+test "a thin neck cuts off the body below it, once" {
+  pockets = finished(Job { ..drawn(necked), metal: each(pure, alloy) }).pockets
+  expect pockets is [pocket] and pocket.was_fed and pocket.extent.top <= 0.05
+}
+
+// Everything stays at the melting point, so each cell loses just its own faces' heat. The feeder's
+// ring has 8/7 cm² of cooled face for each cm³, and the casting's has 4/5.
+fn tube(cutoff: F64, step: F64) -> Job {
+  var job = drawn(["..CF"])
+  for edit region in job.regions { region.temperature = 660.0 }
+  job.metal.solid = job.metal.liquid
+  time = Timing { end: 100.0, report_every: 100.0, min_step: step, max_step: step }
+  Job { ..job, cooling: Cooling { side: spray }, liquid_cutoff: cutoff, time }
+}
+
+test "a pocket's time, place and ring volume match a calculation by hand, whatever the step" {
+  cutoff = each(0.4, 0.7)
+  [pocket] = finished(tube(cutoff, each(0.01, 0.7, 2.0))).pockets else panic("expected one pocket")
+  flux = 640.0 / (1.0 / 2000.0 + 0.005 / 100.0)
+  expect pocket.time.is_near((1.0 - cutoff) * 1e9 / (flux * 800.0 / 7.0), 1e-9)
+  expect pocket.center.r.is_near(0.025, 1e-12) and pocket.center.z.is_near(0.005, 1e-12)
+  expect pocket.volume.is_near(pi * (0.03 * 0.03 - 0.02 * 0.02) * 0.01, 1e-18)
+  expect (pocket.liquid_volume / pocket.volume).is_near(1.0 - 0.7 * (1.0 - cutoff), 1e-9)
+}
+
+test "a pocket that forms and freezes within one step is still reported" {
+  run = finished(tube(0.3, 100.0))
+  expect run.stepper.steps.size == 1 and run.is_frozen_for_good()
+  expect run.pockets is [pocket] and pocket.cells == [2] and pocket.time < 100.0
+}
+
+test "liquid that's walled off from the start is reported at time 0" {
+  pockets = finished(drawn(["FCsC"])).pockets
+  expect pockets[0].time == 0.0 and pockets[0].cells == [3] and not pockets[0].was_fed
+}
+
+test "solid metal in a furnace isn't taken for finished, and loses its freezing time as it melts" {
+  var job = Job {
+    ..drawn(["F", "C"]),
+    cooling: Cooling { top: Surface { ..spray, ambient: 900.0 } },
+  }
+
+  for edit region in job.regions { region.temperature = 600.0 }
+  job.time.end = 200.0
+  expect Simulation(job).frozen_at == [0.0, 0.0]
+  run = finished(job)
+  expect run.time() == 200.0 and run.frozen_at == [none, none] and run.tracker.fed == [true, true]
+}
