@@ -65,9 +65,9 @@ fn conductance(layout: Layout, enthalpy: [F64], cell: Size, face: Face) -> F64 {
   near = layout.materials[cell] else return 0.0
   far = layout.materials[other] else return 0.0
   distance = layout.grid.distance_to(face)
-  halves =
-    distance / near.conductivity(enthalpy[cell]) + distance / far.conductivity(enthalpy[other])
-  layout.grid.area(cell, face) / (halves + contact_resistance(near, far))
+  near_half = distance / near.conductivity(enthalpy[cell], far.temperature(enthalpy[other]))
+  far_half = distance / far.conductivity(enthalpy[other], near.temperature(enthalpy[cell]))
+  layout.grid.area(cell, face) / (near_half + contact_resistance(near, far) + far_half)
 }
 
 fn contact_resistance(near: Material, far: Material) -> F64 {
@@ -79,7 +79,8 @@ fn contact_resistance(near: Material, far: Material) -> F64 {
 
 fn outlet(layout: Layout, enthalpy: F64, cooled: CooledFace) -> Outlet {
   material = layout.materials[cooled.cell] else panic("only a filled cell is cooled")
-  resistance = layout.grid.distance_to(cooled.face) / material.conductivity(enthalpy)
+  conductivity = material.conductivity(enthalpy, cooled.surface.ambient)
+  resistance = layout.grid.distance_to(cooled.face) / conductivity
   skin = skin_temperature(cooled.surface, material.temperature(enthalpy), resistance)
   film = film_coefficient(cooled.surface, skin)
   Outlet {

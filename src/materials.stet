@@ -78,14 +78,22 @@ pub fn Material.liquid_fraction(self, enthalpy: F64) -> F64 {
   }
 }
 
-pub fn Material.conductivity(self, enthalpy: F64) -> F64 {
+// The conductivity of the half of a cell that faces something at the temperature `facing`.
+pub fn Material.conductivity(self, enthalpy: F64, facing: F64) -> F64 {
   match self {
-    :metal(metal) => {
-      fraction = metal.liquid_fraction(enthalpy)
-      fraction * metal.liquid.conductivity + (1.0 - fraction) * metal.solid.conductivity
-    }
+    :metal(metal) => metal.conductivity(enthalpy, facing)
     :mold(mold) => mold.conductivity
   }
+}
+
+fn Metal.conductivity(self, enthalpy: F64, facing: F64) -> F64 {
+  fraction = @liquid_fraction(enthalpy)
+
+  // A pure metal's front is sharp, with the solid on its cold side and the liquid on its hot side.
+  has_sharp_front = @solidus == @liquidus and 0.0 < fraction < 1.0
+  if has_sharp_front and facing < @solidus { return @solid.conductivity }
+  if has_sharp_front and facing > @liquidus { return @liquid.conductivity }
+  fraction * @liquid.conductivity + (1.0 - fraction) * @solid.conductivity
 }
 
 // The enthalpy that warms the solid by one kelvin.

@@ -26,12 +26,13 @@ test "freezing gives up the latent heat as well as the sensible heat" {
 test "an alloy freezes evenly between its liquidus and its solidus" {
   fractions = [500.0, 550.0, 575.0, 600.0, 700.0].map(t => alloy.liquid_fraction(alloy.enthalpy(t)))
   expect fractions == [0.0, 0.0, 0.5, 1.0, 1.0]
-  expect Material.metal(alloy).conductivity(alloy.enthalpy(562.5)) == 140.0
+  expect Material.metal(alloy).conductivity(alloy.enthalpy(562.5), 20.0) == 140.0
 }
 
 test "a pure metal stays at its melting point while it freezes" {
   quarter = 2000.0 * 100_000.0
   expect pure.temperature(quarter) == 600.0
   expect pure.liquid_fraction(quarter) == 0.25
+  expect pure.conductivity(quarter, 599.0) == 160.0 and pure.conductivity(quarter, 601.0) == 80.0
   expect pure.liquid_fraction(pure.enthalpy(600.0)) == 1.0
 }
