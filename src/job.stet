@@ -32,6 +32,12 @@ pub data Timing {
   min_step: Positive = 1e-6,
 } where min_step <= max_step, "has its min_step above its max_step"
 
+// Reports count from 0. One that only rounding would put before the end is moved to the end.
+pub fn Timing.report_time(self, index: Int) -> F64 {
+  time = F64(index) * @report_every
+  if time * (1.0 + 1e-12) >= @end { @end } else { time }
+}
+
 pub data Tolerances {
   residual: Positive = 1e-6,
   energy: Positive = 1e-6,

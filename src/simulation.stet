@@ -4,7 +4,7 @@ import ./grid { Extent, Point }
 import ./job { Job }
 import ./layout { Layout }
 import ./pockets { Pool, Tracker }
-import ./stepper { Stepper }
+import ./stepper { Step, Stepper }
 
 // A pool of liquid at the moment that it was cut off. `volume` is that of its cells' rings, and
 // `liquid_volume` leaves out the part of them that had already frozen.
@@ -17,6 +17,9 @@ pub data Pocket {
   liquid_volume: F64,
   cells: List<Size>,
 }
+
+// A run that has stopped holds the step that was rejected.
+pub type Ending = frozen | end_time | stopped(Step)
 
 pub type Simulation {
   pub readonly layout: Layout,
