@@ -4,6 +4,7 @@ import io
 import system
 import ./front { Front }
 import ./job { Timing, parse }
+import ./picture
 import ./report
 import ./simulation { Ending, Simulation }
 
@@ -14,6 +15,7 @@ const exit_invalid: u8 = 2
 // off from the feeder.
 data Options {
   job: cli.File,  // a JSON file of shapes, materials, cooling and tolerances (see README.md)
+  maps: Bool,     // draw the front at each report time
 }
 
 Options is cli.Cli { job as "JOB" }
@@ -58,7 +60,12 @@ fn main() -> u8 {
   var run = Simulation(job) catch e { return complain(exit_invalid, e.message) }
 
   Console.print(report.heading(run.layout))
-  ending = follow(edit run, job.time, now => Console.print(report.front_row(Front(now))))
+  ending = follow(edit run, job.time, now => {
+    Console.print(report.front_row(Front(now)))
+    if options.maps { Console.print("{picture.front_map(now)}\n") }
+  })
+
+  Console.print("\n{picture.history_map(run)}")
   Console.print("\n{report.summary(run, ending)}")
   if ending is :stopped(_) { complain(exit_stopped, report.verdict(run, ending)) } else { 0 }
 }

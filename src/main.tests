@@ -42,6 +42,13 @@ test "a run reports the front, the pocket and the last place to freeze" with sce
   })
 }
 
+test "--maps draws the front at each report" with scenarios {
+  with_tool(() => {
+    expect run_command("tube.json").stdout.count("z mm\n") == 1
+    expect run_command("tube.json --maps").stdout.count("z mm\n") == 5
+  })
+}
+
 test "a run that reaches its end time says what hasn't frozen" with scenarios {
   with_tool(() => {
     change_job(`"end": 100, "report_every": 4`, `"end": 0.9, "report_every": 0.3`)

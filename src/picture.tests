@@ -1,0 +1,24 @@
+import ./samples { drawn, finished }
+
+test "the front is drawn on both sides of the axis" {
+  var job = drawn(["CCFs"])
+  job.regions[1].temperature = 500.0
+  expect front_map(Simulation(job)).lines()[1]
+    == "   8.75 ........~~~~~~~~~########@@@@@@@@@|@@@@@@@@@########~~~~~~~~~........"
+}
+
+test "the history has the order of freezing on the left, and the pockets on the right" {
+  job = drawn(["F.", "C.", "CC", "CC", "CC", "CC"])
+  lines = history_map(finished(job)).lines()
+  expect lines[1].contains("|FFF") and lines.any(line => line.contains("999|@@@"))
+  expect history_map(Simulation(job)).lines()[1].contains("~~~|FFF")
+}
+
+type FineCell = Int where 0 <= it < 10_000
+
+test "a pocket of one cell shows on a fine grid" (cell: FineCell) {
+  var marks = List<u8>.filled(10_000, '#')
+  marks[cell] = pocket_mark
+  picture = section(Grid { radius: 1.0, height: 1.0, columns: 100, rows: 100 }, marks, marks)
+  expect picture.count("@") == 2 and picture.lines().all(line => line.size <= 80)
+}
