@@ -3,19 +3,22 @@ import cli
 import io
 import system
 import ./front { Front }
-import ./job { Timing, parse }
+import ./job { InvalidJob, Timing, parse }
 import ./picture
 import ./report
+import ./results
 import ./simulation { Ending, Simulation }
 
 const exit_stopped: u8 = 1
 const exit_invalid: u8 = 2
+const exit_unsaved: u8 = 3
 
 // Simulates metal freezing in a round mold, and reports the solid front and any liquid that's cut
 // off from the feeder.
 data Options {
-  job: cli.File,  // a JSON file of shapes, materials, cooling and tolerances (see README.md)
-  maps: Bool,     // draw the front at each report time
+  job: cli.File,   // a JSON file of shapes, materials, cooling and tolerances (see README.md)
+  maps: Bool,      // draw the front at each report time
+  out: cli.File?,  // save the pockets, fronts, accepted steps and cells in this JSON file
 }
 
 Options is cli.Cli { job as "JOB" }
@@ -49,23 +52,54 @@ fn advance_or_end(edit run: Simulation, next_report: F64, end_time: F64) -> Endi
   none
 }
 
+type Failure { exit_code: u8, message: Text }
+
+fn simulate_job(options: Options) {
+  path = options.job.path()
+  text = io.read_text(path) catch e { fail Failure { exit_code: exit_invalid, message: "{e}" } }
+  job = parse(text)
+  var run = Simulation(job), fronts = List<Front>()
+  if options.out is some(out) { check_output(out.path(), path) }
+
+  Console.print(report.heading(run.layout))
+  ending = follow(edit run, job.time, now => {
+    front = Front(now)
+    Console.print(report.front_row(front))
+    if options.maps { Console.print("{picture.front_map(now)}\n") }
+    if options.out is not none { fronts.push(front) }
+  })
+
+  Console.print("\n{picture.history_map(run)}\n\n{report.summary(run, ending)}")
+  if options.out is some(out) { io.save(out.path(), results.encode(run, ending, fronts)) }
+  if ending is :stopped(_) {
+    fail Failure { exit_code: exit_stopped, message: report.verdict(run, ending) }
+  }
+}
+
+type Abandoned {}
+
+// Begins a save and abandons it, so that a mistyped path is found before a long run.
+fn check_output(out: Path, job: Path) {
+  if io.is_same_file(out, job) {
+    fail Failure { exit_code: exit_invalid, message: "--out would overwrite the job" }
+  }
+
+  io.save_with(out, _ => fail Abandoned {}) catch Abandoned {} {}
+}
+
 fn complain(exit_code: u8, message: Str) -> u8 {
   io.report(exit_code, "moldfront: {system.unquoted_line(message)}")
 }
 
 fn main() -> u8 {
   options = cli.read<Options>("moldfront") catch e { return cli.report(e) }
-  text = io.read_text(options.job.path()) catch e { return complain(exit_invalid, "{e}") }
-  job = parse(text) catch e { return complain(exit_invalid, e.message) }
-  var run = Simulation(job) catch e { return complain(exit_invalid, e.message) }
+  simulate_job(options) catch e {
+    return match e {
+      Failure(failure) => complain(failure.exit_code, failure.message)
+      InvalidJob(invalid) => complain(exit_invalid, invalid.message)
+      io.Error(error) => complain(exit_unsaved, "can't save the results: {error}")
+    }
+  }
 
-  Console.print(report.heading(run.layout))
-  ending = follow(edit run, job.time, now => {
-    Console.print(report.front_row(Front(now)))
-    if options.maps { Console.print("{picture.front_map(now)}\n") }
-  })
-
-  Console.print("\n{picture.history_map(run)}")
-  Console.print("\n{report.summary(run, ending)}")
-  if ending is :stopped(_) { complain(exit_stopped, report.verdict(run, ending)) } else { 0 }
+  0
 }

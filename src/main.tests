@@ -1,5 +1,9 @@
 // These tests run the real main on a simulated machine.
-import server/scenarios { CommandResult, run_command, write_file }
+import json
+import server/scenarios {
+  CommandResult, check_all_or_nothing, check_concurrent, read_file, run_command, write_file,
+}
+import ./results { Results }
 
 // A tube at its melting point, whose feeder is its outer ring. Each cooled face loses 1 MW/m², so
 // the feeder is down to the cutoff after 6.125 s, when the casting is still 51% liquid.
@@ -97,4 +101,56 @@ test "a job that can't be read or is invalid exits with 2" with scenarios {
 
 fn refusal(message: Str) -> CommandResult {
   CommandResult { exit_code: 2, stderr: "moldfront: {message}\n" }
+}
+
+fn saved_results() -> Results {
+  json.decode<Results>(read_file("out.json") else panic("no results were saved"))
+}
+
+test "--out saves what was reported" with scenarios {
+  with_tool(() => {
+    expect run_command("tube.json --out out.json") == run_command("tube.json")
+    saved = saved_results()
+    expect saved.ending == "frozen" and saved.steps.size == 28
+    expect saved.fronts.map(front => front.points.size) == [0, 0, 1, 0]
+    expect saved.pockets is [pocket]
+      and pocket.time.is_near(6.125, 1e-9)
+      and pocket.volume.is_near(15.708e-6, 1e-9)
+    expect saved.cells.map(cell => cell.frozen_at?.round_to(2)) == [none, none, 11.06, 8.76]
+  })
+}
+
+test "a stopped run saves the same as one that ends at its last accepted step" with scenarios {
+  with_tool(() => {
+    change_job("\{}", `{"max_iterations": 1}`)
+    expect run_command("tube.json --out out.json").exit_code == 1
+    stopped = saved_results()
+    expect stopped.ending == "stopped" and stopped.reason.contains("stayed above tolerance")
+
+    change_job(`"end": 100`, `"end": ` + "{stopped.steps[20].end_time}")
+    expect run_command("tube.json --out out.json").exit_code == 0
+    expect Results { ..saved_results(), ending: "stopped", reason: stopped.reason } == stopped
+  })
+}
+
+test "a bad --out is refused before the run" with scenarios {
+  with_tool(() => {
+    expect run_command("tube.json --out ./tube.json") == refusal("--out would overwrite the job")
+    outcome = run_command("tube.json --out missing/out.json")
+    expect outcome.exit_code == 3 and outcome.stdout == ""
+  })
+}
+
+test "whatever fails, the results file is the old one or the new one" with scenarios {
+  with_tool(() => {
+    write_file("out.json", "old")
+    check_all_or_nothing("tube.json --out out.json")
+  })
+}
+
+test "two runs may save to one file at once" with scenarios {
+  with_tool(() => {
+    write_file("other.json", tube.replace("2500", "2600"))
+    check_concurrent("tube.json --out out.json", "other.json --out out.json")
+  })
 }
