@@ -74,3 +74,40 @@ test "solid metal in a furnace isn't taken for finished, and loses its freezing 
   run = finished(job)
   expect run.time() == 200.0 and run.frozen_at == [none, none] and run.tracker.fed == [true, true]
 }
+
+table Filling | mark: Str {
+  casting     | "C"
+  feeder      | "F"
+  sand        | "s"
+  iron        | "i"
+  empty       | "."
+}
+
+type Tenths = Int where 0 <= it <= 9
+
+test "in any mold, the pockets of each step agree with its liquid fractions" (
+  fillings: [Filling; 10],
+  is_pure: Bool,
+  tenths: Tenths,
+) {
+  marks = "C{fillings.map(filling => filling.mark).join("")}F"
+  var job = drawn([marks[..3], marks[3..6], marks[6..9], marks[9..]])
+  job.metal = if is_pure { pure } else { alloy }
+  job.liquid_cutoff = F64(tenths) / 10.0
+  job.time.min_step = 0.2
+  var run = Simulation(job)
+  while run.time() < 10.0 {
+    before = copy run
+    run.advance(10.0)
+    pockets = run.pockets[before.pockets.size..]
+    expect pockets.all(pocket => before.time() <= pocket.time <= run.time())
+    for cell in run.metal_cells {
+      fraction = job.metal.liquid_fraction(run.stepper.heat.enthalpy[cell])
+      expect run.tracker.liquid[cell] == (fraction > job.liquid_cutoff)
+      expect (run.frozen_at[cell] is none) == (fraction > 0.0)
+      if before.tracker.fed[cell] and run.tracker.is_trapped(cell) {
+        expect pockets.count(pocket => pocket.cells.has(cell)) == 1
+      }
+    }
+  }
+}
