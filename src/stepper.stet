@@ -7,6 +7,9 @@ import ./layout { Layout }
 const kelvins_per_step = 5.0
 const fraction_per_step = 0.2
 
+// The first step to try. Starting from a huge max_step would waste many attempts.
+const first_seconds = 0.01
+
 pub data Step { end_time: F64, seconds: F64, iterations: Int, errors: Errors }
 
 // Even the shortest step that's allowed was out of tolerance.
@@ -27,7 +30,8 @@ pub type Stepper {
 
 pub fn Stepper.new(layout: Layout, timing: Timing, tolerances: Tolerances) -> Stepper {
   heat = Heat { enthalpy: layout.start_enthalpy, lost: 0.0 }
-  Stepper { tolerances, time: 0.0, heat, steps: [], timing, planned_seconds: timing.max_step }
+  planned_seconds = F64(first_seconds).clamp(timing.min_step, timing.max_step)
+  Stepper { tolerances, time: 0.0, heat, steps: [], timing, planned_seconds }
 }
 
 // Takes one step, which ends no later than `until`.

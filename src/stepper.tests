@@ -72,3 +72,10 @@ test "numbers that overflow stop the run" {
   job.metal.liquid.conductivity = 1e308
   expect rejected_step(job) is not none
 }
+
+test "a huge max_step isn't tried first" {
+  var job = drawn(cup)
+  job.time.max_step = 1e308
+  expect Stepper(Layout(job), job.time, job.tolerances).planned_seconds <= 1.0
+  expect rejected_step(job) is none
+}
