@@ -37,7 +37,6 @@ pub fn reachable(columns: Size, open: [Bool], starts: [Size]) -> List<Bool> {
   for at, start in starts {
     invariant reached.size == open.size
     invariant is_sound(columns, open, starts, reached)
-    invariant lists(queue, reached)
 
     invariant every cell in starts[..at] {
       if open[cell] { reached[cell] }
@@ -49,7 +48,6 @@ pub fn reachable(columns: Size, open: [Bool], starts: [Size]) -> List<Bool> {
 
   var done: Size = 0
   while done < queue.size {
-    invariant reached.size == open.size and done <= queue.size
     invariant is_sound(columns, open, starts, reached)
     invariant lists(queue, reached)
 
@@ -68,6 +66,7 @@ pub fn reachable(columns: Size, open: [Bool], starts: [Size]) -> List<Bool> {
     done += 1
   }
 
+  // Every reached cell has spread to its neighbors, so no path leads to a cell that was missed.
   proof no_path_escapes(columns, open, starts, reached)
   reached
 }

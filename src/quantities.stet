@@ -2,7 +2,6 @@
 
 pub const absolute_zero = -273.15
 
-pub type Finite = F64 where it.is_finite(), "must be a finite number"
 pub type Positive = F64 where it > 0.0 and it.is_finite(), "must be above 0"
 pub type NonNegative = F64 where it >= 0.0 and it.is_finite(), "must be 0 or more"
 pub type Fraction = F64 where 0.0 <= it <= 1.0, "must be from 0 to 1"
