@@ -21,3 +21,20 @@
    the cooled surfaces.
 6. The front moves as fast as the physics says, wherever there's an exact answer to compare with.
 7. A mistake in my job file is refused by name, and never simulated as something else.
+
+## Other rules
+- Liquid passes through a cell's faces, and never across a corner.
+- A pocket that regains its path by melting is reported again if it loses it again.
+- A cell belongs to a shape if its center is in it. A region is refused if it reaches outside the
+  grid or is left with no cell, and so is a job with no casting or no feeder.
+- The grid's top, side and bottom are open to the air. Empty space that's sealed off from them
+  carries no heat.
+- An alloy's liquid fraction falls evenly from its liquidus to its solidus. A pure metal that starts
+  exactly at its melting point is liquid.
+- "Froze last", the order of freezing and "solid %" go by the liquid fraction itself, down to 0. The
+  front, the pockets and the fed and trapped volumes go by the cutoff.
+- A run ends early once all of the metal is solid and nothing is hot enough to melt it again.
+- Steps aim to change no cell by more than 5 K or 0.2 in liquid fraction. Missing that aim never
+  stops a run. A step may be shorter than `min_step` in order to land on a report time.
+- `--out` is written once, whole, when the run ends or stops, so Ctrl-C saves nothing. It may not name
+  the job file. Its cells are numbered from 0, outward from the axis and then upward.
