@@ -16,7 +16,7 @@ pub data Front {
 
 pub fn Front.new(run: Simulation) -> Front {
   grid = run.layout.grid
-  liquid = run.metal_cells.filter(cell => run.tracker.liquid[cell])
+  liquid = run.metal_cells.filter(cell => run.log.tracker.liquid[cell])
   solid_volume = run.metal_cells.sum(cell => {
     grid.volume(cell) * (1.0 - run.layout.metal.liquid_fraction(run.stepper.heat.enthalpy[cell]))
   })
@@ -24,8 +24,8 @@ pub fn Front.new(run: Simulation) -> Front {
   Front {
     time: run.time(),
     solid_fraction: solid_volume / grid.total_volume(run.metal_cells),
-    fed_volume: grid.total_volume(liquid.filter(cell => run.tracker.fed[cell])),
-    trapped_volume: grid.total_volume(liquid.filter(cell => run.tracker.is_trapped(cell))),
+    fed_volume: grid.total_volume(liquid.filter(cell => run.log.tracker.fed[cell])),
+    trapped_volume: grid.total_volume(liquid.filter(cell => run.log.tracker.is_trapped(cell))),
     liquid_extent: grid.extent(liquid),
     points: liquid.flat_map(cell => Face.all.filter_map(face => front_point(run, cell, face))),
   }
@@ -34,7 +34,7 @@ pub fn Front.new(run: Simulation) -> Front {
 fn front_point(run: Simulation, liquid_cell: Size, face: Face) -> Point? {
   grid = run.layout.grid
   other = try grid.neighbor(liquid_cell, face)
-  if run.tracker.liquid[other] or not run.layout.roles[other].is_metal { return none }
+  if run.log.tracker.liquid[other] or not run.layout.roles[other].is_metal { return none }
   (near, far) = (grid.center(liquid_cell), grid.center(other))
   Point { r: (near.r + far.r) / 2.0, z: (near.z + far.z) / 2.0 }
 }

@@ -27,7 +27,7 @@ Options is cli.Cli { job as "JOB" }
 fn follow(edit run: Simulation, timing: Timing, show_front: fn(Simulation)) -> Ending {
   var reports = 0, pockets_shown: Size = 0
   loop {
-    for pocket in run.pockets[pockets_shown..] {
+    for pocket in run.log.pockets[pockets_shown..] {
       pockets_shown += 1
       Console.print(report.pocket_lines(pockets_shown, pocket))
     }

@@ -12,7 +12,13 @@ const max_lines = 36
 // Where the front is now.
 pub fn front_map(run: Simulation) -> Text {
   marks = cell_marks(run, cell => {
-    if run.tracker.fed[cell] { '~' } else if run.tracker.liquid[cell] { pocket_mark } else { '#' }
+    if run.log.tracker.fed[cell] {
+      '~'
+    } else if run.log.tracker.liquid[cell] {
+      pocket_mark
+    } else {
+      '#'
+    }
   })
 
   "{section(run.layout.grid, marks, marks)}# solid   ~ fed liquid   @ trapped liquid   . mold"
@@ -27,7 +33,7 @@ pub fn history_map(run: Simulation) -> Text {
   })
 
   var pockets = cell_marks(run, cell => if run.layout.roles[cell] is :feeder { 'F' } else { '#' })
-  for pocket in run.pockets {
+  for pocket in run.log.pockets {
     for cell in pocket.cells { pockets[cell] = pocket_mark }
   }
 

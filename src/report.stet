@@ -4,7 +4,8 @@ import ./front { Front, last_to_freeze }
 import ./grid { Extent, Point }
 import ./job { Tolerances }
 import ./layout { Layout, Role }
-import ./simulation { Ending, Pocket, Simulation }
+import ./pocket_log { Pocket }
+import ./simulation { Ending, Simulation }
 import ./stepper { Step }
 
 pub fn heading(layout: Layout) -> Text {
@@ -54,7 +55,7 @@ pub fn summary(run: Simulation, ending: Ending) -> Text {
     )
   }
 
-  lines.push("Pockets: {run.pockets.size}.")
+  lines.push("Pockets: {run.log.pockets.size}.")
   steps = run.stepper.steps
   lines.push("Accepted steps: {steps.size}.")
   if steps.max_by(step => step.errors.residual) is some(worst) {

@@ -4,7 +4,8 @@ import ./front { Front, HotSpot, last_to_freeze }
 import ./grid { Grid, Point }
 import ./layout { Role }
 import ./report
-import ./simulation { Ending, Pocket, Simulation }
+import ./pocket_log { Pocket }
+import ./simulation { Ending, Simulation }
 import ./stepper { Step }
 
 pub data Results {
@@ -42,7 +43,7 @@ pub fn encode(run: Simulation, ending: Ending, take fronts: List<Front>) -> Text
     grid: run.layout.grid,
     casting_froze_last: last_to_freeze(run, :casting),
     feeder_froze_last: last_to_freeze(run, :feeder),
-    pockets: run.pockets,
+    pockets: run.log.pockets,
     fronts,
     steps: run.stepper.steps,
     cells: List.filled_by(run.layout.roles.size, cell => describe_cell(run, cell)),

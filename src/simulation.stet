@@ -1,22 +1,9 @@
 // A run in progress: its accepted steps, and the freezing and the pockets that they've brought.
 import ./crossings { Crossing, Instant, crossings, simultaneous }
-import ./grid { Extent, Point }
 import ./job { Job }
 import ./layout { Layout }
-import ./pockets { Pool, Tracker }
+import ./pocket_log { PocketLog }
 import ./stepper { Step, Stepper }
-
-// A pool of liquid at the moment that it was cut off. `volume` is that of its cells' rings, and
-// `liquid_volume` leaves out the part of them that had already frozen.
-pub data Pocket {
-  time: F64,
-  was_fed: Bool,
-  center: Point,
-  extent: Extent,
-  volume: F64,
-  liquid_volume: F64,
-  cells: List<Size>,
-}
 
 // A run that has stopped holds the step that was rejected.
 pub type Ending = frozen | end_time | stopped(Step)
@@ -24,8 +11,7 @@ pub type Ending = frozen | end_time | stopped(Step)
 pub type Simulation {
   pub readonly layout: Layout,
   pub readonly stepper: Stepper,
-  pub readonly tracker: Tracker,
-  pub readonly pockets: List<Pocket>,
+  pub readonly log: PocketLog,
   pub readonly metal_cells: List<Size>,
 
   // When each cell became wholly solid. It's none for a cell that isn't solid metal.
@@ -38,12 +24,10 @@ pub type Simulation {
 pub fn Simulation.new(job: Job) -> Simulation {
   layout = Layout(job)
   enthalpy = layout.start_enthalpy
-  feeder = layout.cells_where(cell => layout.roles[cell] is :feeder)
   var simulation = Simulation {
     layout,
     stepper: Stepper(layout, job.time, job.tolerances),
-    tracker: Tracker(job.grid.columns, enthalpy.size, feeder),
-    pockets: [],
+    log: PocketLog(layout),
     metal_cells: layout.metal_cells(),
     frozen_at: List<F64?>.filled(enthalpy.size, none),
     liquid_level: job.liquid_cutoff * job.metal.melted_enthalpy(),
@@ -55,7 +39,7 @@ pub fn Simulation.new(job: Job) -> Simulation {
     if enthalpy[cell] <= 0.0 { simulation.frozen_at[cell] = 0.0 }
   }
 
-  simulation.note_pockets(liquid, 0.0, cell => enthalpy[cell])
+  simulation.log.check_paths(layout, liquid, 0.0, cell => enthalpy[cell])
   simulation
 }
 
@@ -80,30 +64,17 @@ pub fn Simulation.advance(edit self, until: F64) {
 
   // Paths are checked at each change, since a pocket may form and freeze within one step.
   changes = crossings(start, end, @metal_cells, @liquid_level)
-  var liquid = copy @tracker.liquid
+  var liquid = copy @log.tracker.liquid
   for group in simultaneous(changes, @stepper.tolerances.pocket_time) {
     for crossing in group { liquid[crossing.cell] = crossing.is_rising }
     time = group[group.size - 1].time
     share = (time - start.time) / (end.time - start.time)
-    @note_pockets(liquid, time, cell => before[cell] + share * (after[cell] - before[cell]))
-  }
-}
-
-fn Simulation.note_pockets(edit self, liquid: [Bool], time: F64, enthalpy: fn(Size) -> F64) {
-  grid = @layout.grid
-  for pool in @tracker.update(liquid) {
-    cells = pool.cells
-    @pockets.push(Pocket {
+    @log.check_paths(
+      @layout,
+      liquid,
       time,
-      was_fed: pool.was_fed,
-      center: grid.mean_position(cells),
-      extent: grid.extent(cells) else panic("a pool has at least one cell"),
-      volume: grid.total_volume(cells),
-      liquid_volume: cells.sum(
-        cell => grid.volume(cell) * @layout.metal.liquid_fraction(enthalpy(cell))
-      ),
-      cells,
-    })
+      cell => before[cell] + share * (after[cell] - before[cell]),
+    )
   }
 }
 

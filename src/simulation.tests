@@ -12,7 +12,7 @@ test "a casting that's cooled from below freezes toward its feeder, with no pock
   }
 
   run = finished(job)
-  expect run.is_frozen_for_good() and run.pockets.is_empty()
+  expect run.is_frozen_for_good() and run.log.pockets.is_empty()
   expect [0, 2, 4, 6].filter_map(cell => run.frozen_at[cell]).is_sorted()
 }
 
@@ -23,11 +23,11 @@ test "a bar that freezes evenly isn't broken into pockets by rounding" {
     metal: each(pure, alloy),
   }
 
-  expect finished(job).pockets.is_empty()
+  expect finished(job).log.pockets.is_empty()
 }
 
 test "a thin neck cuts off the body below it, once" {
-  pockets = finished(Job { ..drawn(necked), metal: each(pure, alloy) }).pockets
+  pockets = finished(Job { ..drawn(necked), metal: each(pure, alloy) }).log.pockets
   expect pockets is [pocket] and pocket.was_fed and pocket.extent.top <= 0.05
 }
 
@@ -43,7 +43,8 @@ fn tube(cutoff: F64, step: F64) -> Job {
 
 test "a pocket's time, place and ring volume match a calculation by hand, whatever the step" {
   cutoff = each(0.4, 0.7)
-  [pocket] = finished(tube(cutoff, each(0.01, 0.7, 2.0))).pockets else panic("expected one pocket")
+  [pocket] =
+    finished(tube(cutoff, each(0.01, 0.7, 2.0))).log.pockets else panic("expected one pocket")
   flux = 640.0 / (1.0 / 2000.0 + 0.005 / 100.0)
   expect pocket.time.is_near((1.0 - cutoff) * 1e9 / (flux * 800.0 / 7.0), 1e-9)
   expect pocket.center.r.is_near(0.025, 1e-12) and pocket.center.z.is_near(0.005, 1e-12)
@@ -54,11 +55,11 @@ test "a pocket's time, place and ring volume match a calculation by hand, whatev
 test "a pocket that forms and freezes within one step is still reported" {
   run = finished(tube(0.3, 100.0))
   expect run.stepper.steps.size == 1 and run.is_frozen_for_good()
-  expect run.pockets is [pocket] and pocket.cells == [2] and pocket.time < 100.0
+  expect run.log.pockets is [pocket] and pocket.cells == [2] and pocket.time < 100.0
 }
 
 test "liquid that's walled off from the start is reported at time 0" {
-  pockets = finished(drawn(["FCsC"])).pockets
+  pockets = finished(drawn(["FCsC"])).log.pockets
   expect pockets[0].time == 0.0 and pockets[0].cells == [3] and not pockets[0].was_fed
 }
 
@@ -72,7 +73,9 @@ test "solid metal in a furnace isn't taken for finished, and loses its freezing 
   job.time.end = 200.0
   expect Simulation(job).frozen_at == [0.0, 0.0]
   run = finished(job)
-  expect run.time() == 200.0 and run.frozen_at == [none, none] and run.tracker.fed == [true, true]
+  expect run.time() == 200.0
+    and run.frozen_at == [none, none]
+    and run.log.tracker.fed == [true, true]
 }
 
 table Filling | mark: Str {
@@ -99,13 +102,13 @@ test "in any mold, the pockets of each step agree with its liquid fractions" (
   while run.time() < 10.0 {
     before = copy run
     run.advance(10.0)
-    pockets = run.pockets[before.pockets.size..]
+    pockets = run.log.pockets[before.log.pockets.size..]
     expect pockets.all(pocket => before.time() <= pocket.time <= run.time())
     for cell in run.metal_cells {
       fraction = job.metal.liquid_fraction(run.stepper.heat.enthalpy[cell])
-      expect run.tracker.liquid[cell] == (fraction > job.liquid_cutoff)
+      expect run.log.tracker.liquid[cell] == (fraction > job.liquid_cutoff)
       expect (run.frozen_at[cell] is none) == (fraction > 0.0)
-      if before.tracker.fed[cell] and run.tracker.is_trapped(cell) {
+      if before.log.tracker.fed[cell] and run.log.tracker.is_trapped(cell) {
         expect pockets.count(pocket => pocket.cells.has(cell)) == 1
       }
     }
