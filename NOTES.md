@@ -25,6 +25,11 @@
 ## Other rules
 - Liquid passes through a cell's faces, and never across a corner.
 - A pocket that regains its path by melting is reported again if it loses it again.
+- Cells that pass the cutoff within `pocket_time` of the first of them all do so when the last does,
+  wherever steps and reports fall. Until that much time has gone by, a report shows them as they
+  were. A pocket that forms and is gone again within such a group isn't reported.
+- When a run ends or stops, the cells that have passed the cutoff count at once, so its last front
+  and its pockets agree with its final cells. A stop at a report time may then show that row again.
 - A cell belongs to a shape if its center is in it. A region is refused if it reaches outside the
   grid or is left with no cell, and so is a job with no casting or no feeder.
 - The grid's top, side and bottom are open to the air. Empty space that's sealed off from them

@@ -45,7 +45,7 @@ the results. Heights are measured from the bottom of the grid. Defaults are in b
 | `tolerances.residual` | A step's heat imbalance in its worst cell, as the kelvins that it would warm that cell by [1e-6] |
 | `tolerances.energy` | The heat made or lost since the start, as a share of all the metal's latent heat [1e-6] |
 | `tolerances.max_iterations` | For each attempt at a step [30] |
-| `tolerances.pocket_time` | Cells that pass the cutoff within this many seconds are taken to do so together [0.001] |
+| `tolerances.pocket_time` | Cells that pass the cutoff within this many seconds of the first are taken to do so together [0.001] |
 
 ## How it works
 Each step is backward Euler on the cells' enthalpies, iterated by Newton's method, with the

@@ -27,29 +27,32 @@ Options is cli.Cli { job as "JOB" }
 fn follow(edit run: Simulation, timing: Timing, show_front: fn(Simulation)) -> Ending {
   var reports = 0, pockets_shown: Size = 0
   loop {
-    for pocket in run.log.pockets[pockets_shown..] {
-      pockets_shown += 1
-      Console.print(report.pocket_lines(pockets_shown, pocket))
-    }
-
+    ending = run.ending(timing.end)
+    if ending is not none { run.finish() }
+    print_new_pockets(run, edit pockets_shown)
     is_report_due = run.time() >= timing.report_time(reports)
-    if is_report_due {
+    if is_report_due or ending is not none {
       show_front(run)
       reports += 1
     }
 
     _ = Stdout.flush()  // Lost output is reported when the program exits.
-    ending = advance_or_end(edit run, timing.report_time(reports), timing.end) else continue
-    if not is_report_due { show_front(run) }
-    return ending
+    if ending is some(reason) { return reason }
+    run.advance(timing.report_time(reports)) catch rejected {
+      is_front_shown = is_report_due and run.log.open_group is none
+      run.finish()
+      print_new_pockets(run, edit pockets_shown)
+      if not is_front_shown { show_front(run) }
+      return :stopped(rejected.step)
+    }
   }
 }
 
-fn advance_or_end(edit run: Simulation, next_report: F64, end_time: F64) -> Ending? {
-  if run.is_frozen_for_good() { return :frozen }
-  if run.time() >= end_time { return :end_time }
-  run.advance(next_report) catch rejected { return :stopped(rejected.step) }
-  none
+fn print_new_pockets(run: Simulation, edit shown: Size) {
+  for pocket in run.log.pockets[shown..] {
+    shown += 1
+    Console.print(report.pocket_lines(shown, pocket))
+  }
 }
 
 type Failure { exit_code: u8, message: Text }

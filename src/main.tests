@@ -17,7 +17,8 @@ fn with_tool(scene: fn()) {
 }
 
 fn change_job(original: Str, replacement: Str) {
-  write_file("tube.json", tube.replace(original, replacement))
+  job = read_file("tube.json") else panic("no job was written")
+  write_file("tube.json", job.replace(original, replacement))
 }
 
 test "a run reports the front, the pocket and the last place to freeze" with scenarios {
@@ -42,6 +43,36 @@ test "a run reports the front, the pocket and the last place to freeze" with sce
       The feeder froze last at r 35.0, z 5 mm, at 8.76 s.
       Pockets: 1.
       Accepted steps: 28.
+      """)
+  })
+}
+
+// The feeder passes the cutoff at 6.125 s, and the casting at 8.75 s.
+test "a report between two cells that freeze together shows nothing trapped" with scenarios {
+  with_tool(() => {
+    change_job("\{}", `{"pocket_time": 3}`)
+    stdout = run_command("tube.json").stdout
+    expect stdout.contains("8.00        80.0        37.7         0.0   r 20.0 to 40.0")
+    expect stdout.contains("Pockets: 0.") and not stdout.contains("Pocket 1")
+  })
+}
+
+test "a pocket is reported even if the run ends within pocket_time of it" with scenarios {
+  with_tool(() => {
+    change_job("\{}", `{"pocket_time": 3, "max_iterations": 1}`)
+    (ending, exit_code) = each(
+      (`"end": 8.4, "report_every": 4`, 0),
+      (`"end": 100, "report_every": 4`, 1),
+      (`"end": 100, "report_every": 8.4`, 1),
+    )
+    change_job(`"end": 100, "report_every": 4`, ending)
+    outcome = run_command("tube.json")
+    expect outcome.exit_code == exit_code and outcome.stdout.count("Pocket 1") == 1
+    expect outcome.stdout.contains("""
+      Pocket 1: cut off from the feeder at 6.125 s
+        place   r 25.0, z 5 mm, within r 20.0 to 30.0, z 0.0 to 10.0 mm
+        volume  15.7 cm3, of which 8.01 cm3 is liquid
+             8.40        84.0         0.0        15.7   r 20.0 to 30.0, z 0.0 to 10.0 mm\n\n
       """)
   })
 }
@@ -93,6 +124,7 @@ test "a job that can't be read or is invalid exits with 2" with scenarios {
     expect run_command("x") == refusal(`"x": no such file or folder`)
     change_job("2500", "-1")
     expect run_command("tube.json") == refusal(`"metal.density": must be above 0`)
+    write_file("tube.json", tube)
     change_job("feeder", "riser")
     expect run_command("tube.json") == refusal(`"regions[1]": no material is named "riser"`)
     expect run_command("").exit_code == 2

@@ -59,6 +59,7 @@ fn cm(count: Int) -> F64 { F64(count) / 100.0 }
 
 pub fn finished(job: Job) -> Simulation {
   var run = Simulation(job)
-  while run.time() < job.time.end and not run.is_frozen_for_good() { run.advance(job.time.end) }
+  while run.ending(job.time.end) is none { run.advance(job.time.end) }
+  run.finish()
   run
 }

@@ -1,5 +1,5 @@
 // A run in progress: its accepted steps, and the freezing and the pockets that they've brought.
-import ./crossings { Crossing, Instant, crossings, simultaneous }
+import ./crossings { Instant, Span }
 import ./job { Job }
 import ./layout { Layout }
 import ./pocket_log { PocketLog }
@@ -24,23 +24,22 @@ pub type Simulation {
 pub fn Simulation.new(job: Job) -> Simulation {
   layout = Layout(job)
   enthalpy = layout.start_enthalpy
-  var simulation = Simulation {
+  liquid_level = job.liquid_cutoff * job.metal.melted_enthalpy()
+  var liquid = List.filled(enthalpy.size, false), frozen_at = List<F64?>.filled(enthalpy.size, none)
+  metal_cells = layout.metal_cells()
+  for cell in metal_cells {
+    liquid[cell] = enthalpy[cell] > liquid_level
+    if enthalpy[cell] <= 0.0 { frozen_at[cell] = 0.0 }
+  }
+
+  Simulation {
     layout,
     stepper: Stepper(layout, job.time, job.tolerances),
-    log: PocketLog(layout),
-    metal_cells: layout.metal_cells(),
-    frozen_at: List<F64?>.filled(enthalpy.size, none),
-    liquid_level: job.liquid_cutoff * job.metal.melted_enthalpy(),
+    log: PocketLog(layout, liquid, job.tolerances.pocket_time),
+    metal_cells,
+    frozen_at,
+    liquid_level,
   }
-
-  var liquid = List.filled(enthalpy.size, false)
-  for cell in layout.metal_cells() {
-    liquid[cell] = enthalpy[cell] > simulation.liquid_level
-    if enthalpy[cell] <= 0.0 { simulation.frozen_at[cell] = 0.0 }
-  }
-
-  simulation.log.check_paths(layout, liquid, 0.0, cell => enthalpy[cell])
-  simulation
 }
 
 pub fn Simulation.time(self) -> F64 { @stepper.time }
@@ -52,35 +51,29 @@ pub fn Simulation.advance(edit self, until: F64) {
   // A rejected step changes no cell, and adds no pocket or freezing time.
   claim if fails { identical(self, old self) }
 
-  before = copy @stepper.heat.enthalpy
-  start = Instant { time: @time(), enthalpy: before }
+  start = Instant { time: @time(), enthalpy: @stepper.heat.enthalpy }
   @stepper.advance(@layout, until)
-  after = copy @stepper.heat.enthalpy
-  end = Instant { time: @time(), enthalpy: after }
+  span = Frozen.of(Span { start, end: Instant { time: @time(), enthalpy: @stepper.heat.enthalpy } })
 
-  for crossing in crossings(start, end, @metal_cells, 0.0) {
+  for crossing in span.crossings(@metal_cells, 0.0) {
     @frozen_at[crossing.cell] = if crossing.is_rising { none } else { crossing.time }
   }
 
-  // Paths are checked at each change, since a pocket may form and freeze within one step.
-  changes = crossings(start, end, @metal_cells, @liquid_level)
-  var liquid = copy @log.tracker.liquid
-  for group in simultaneous(changes, @stepper.tolerances.pocket_time) {
-    for crossing in group { liquid[crossing.cell] = crossing.is_rising }
-    time = group[group.size - 1].time
-    share = (time - start.time) / (end.time - start.time)
-    @log.check_paths(
-      @layout,
-      liquid,
-      time,
-      cell => before[cell] + share * (after[cell] - before[cell]),
-    )
-  }
+  @log.note_step(@layout, span, span.crossings(@metal_cells, @liquid_level))
 }
+
+// Call this when no step will follow, since the last cells to pass the cutoff may have left a
+// pocket.
+pub fn Simulation.finish(edit self) { @log.close_group(@layout) }
 
 // This is none for an empty cell.
 pub fn Simulation.temperature(self, cell: Size) -> F64? {
   (try @layout.materials[cell]).temperature(@stepper.heat.enthalpy[cell])
+}
+
+// This is none while there are steps left to take.
+pub fn Simulation.ending(self, end_time: F64) -> Ending? {
+  if @is_frozen_for_good() { :frozen } else if @time() >= end_time { :end_time } else { none }
 }
 
 // Whether all of the metal is solid, and nothing is hot enough to melt it again.

@@ -1,5 +1,6 @@
 import math { pi }
 import ./job { Cooling, Surface, Timing }
+import ./pocket_log { Pocket }
 import ./samples { alloy, drawn, finished, pure, spray }
 
 const necked = ["FFFF", "FFFF", "FFFF", "FFFF", "C...", "C...", "C...", "CCC.", "CCC.", "CCC."]
@@ -58,6 +59,41 @@ test "a pocket that forms and freezes within one step is still reported" {
   expect run.log.pockets is [pocket] and pocket.cells == [2] and pocket.time < 100.0
 }
 
+// Both cells stay at the melting point. The feeder passes the cutoff at 6.01563 s, and the casting
+// 0.27 ms later.
+fn near_tie(pocket_time: F64) -> Job {
+  var job = drawn(["F", "C"])
+  for edit region in job.regions { region.temperature = 660.0 }
+  job.metal.solid = job.metal.liquid
+  job.cooling = Cooling { top: spray, bottom: Surface { ..spray, heat_transfer: 1999.9 } }
+  job.tolerances.pocket_time = pocket_time
+  job
+}
+
+fn pockets_with_pause(job: Job, pause: F64) -> List<Pocket> {
+  var run = Simulation(job)
+  for until in [pause, 7.0] {
+    while run.time() < until { run.advance(until) }
+  }
+
+  run.log.pockets
+}
+
+test "cells that pass the cutoff together do so even if a step ends between them" {
+  pause = each(5.0, 6.0156, 6.0157, 6.0158, 6.016)
+  expect pockets_with_pause(near_tie(1e-3), pause).is_empty()
+  expect pockets_with_pause(near_tie(1e-4), pause) is [pocket]
+    and pocket.time.is_near(6.015625, 1e-9)
+}
+
+test "a pocket is measured as it was when it formed, even if it's found many steps later" {
+  var job = tube(0.4, 0.1)
+  job.tolerances.pocket_time = 1.5
+  expect finished(job).log.pockets is [pocket]
+    and pocket.time.is_near(4.51171875, 1e-9)
+    and (pocket.liquid_volume / pocket.volume).is_near(0.58, 1e-9)
+}
+
 test "liquid that's walled off from the start is reported at time 0" {
   pockets = finished(drawn(["FCsC"])).log.pockets
   expect pockets[0].time == 0.0 and pockets[0].cells == [3] and not pockets[0].was_fed
@@ -103,10 +139,17 @@ test "in any mold, the pockets of each step agree with its liquid fractions" (
     before = copy run
     run.advance(10.0)
     pockets = run.log.pockets[before.log.pockets.size..]
-    expect pockets.all(pocket => before.time() <= pocket.time <= run.time())
+    earliest = before.log.open_group?.last_time else before.time()
+    expect pockets.all(pocket => earliest <= pocket.time <= run.time())
+    if run.log.open_group is some(group) {
+      expect run.time() - group.first_time <= job.tolerances.pocket_time
+    } else {
+      expect run.log.tracker.liquid == run.log.liquid
+    }
+
     for cell in run.metal_cells {
       fraction = job.metal.liquid_fraction(run.stepper.heat.enthalpy[cell])
-      expect run.log.tracker.liquid[cell] == (fraction > job.liquid_cutoff)
+      expect run.log.liquid[cell] == (fraction > job.liquid_cutoff)
       expect (run.frozen_at[cell] is none) == (fraction > 0.0)
       if before.log.tracker.fed[cell] and run.log.tracker.is_trapped(cell) {
         expect pockets.count(pocket => pocket.cells.has(cell)) == 1
