@@ -20,7 +20,8 @@ pub const iron = MoldMaterial { density: 7000.0, specific_heat: 500.0, conductiv
 pub const spray = Surface { ambient: 20.0, heat_transfer: 2000.0 }
 
 // Makes a job from a picture of 1 cm cells, with the axis at the left and the top row first. `C` is
-// the casting, `F` the feeder, `s` sand, `i` iron and `.` empty.
+// the casting, `F` the feeder, `s` sand, `i` iron and `.` empty. `c` is casting that starts solid,
+// and `h` is iron that's hot enough to melt it.
 pub fn drawn(rows: [Str]) -> Job {
   var regions = List<Region>()
   for row, marks in rows.reversed() {
@@ -30,6 +31,8 @@ pub fn drawn(rows: [Str]) -> Job {
         'F' => ("feeder", 700.0)
         's' => ("sand", 20.0)
         'i' => ("iron", 20.0)
+        'c' => ("casting", 595.0)
+        'h' => ("iron", 1400.0)
         else => continue
       }
 
@@ -62,4 +65,41 @@ pub fn finished(job: Job) -> Simulation {
   while run.ending(job.time.end) is none { run.advance(job.time.end) }
   run.finish()
   run
+}
+
+pub table Filling | mark: Str {
+  casting         | "C"
+  feeder          | "F"
+  sand            | "s"
+  iron            | "i"
+  empty           | "."
+  solid_casting   | "c"
+  hot_iron        | "h"
+}
+
+pub type Tenths = Int where 0 <= it <= 9
+
+// A mold of 3 by 4 cells for tests to generate, with some casting at one corner and a feeder at
+// the opposite one.
+pub data AnyMold {
+  fillings: [Filling; 10],
+  is_pure: Bool,
+  cutoff: Tenths,
+  has_contact_resistance: Bool,
+  is_insulated: [Bool; 3],
+}
+
+pub fn AnyMold.job(self) -> Job {
+  marks = "C{@fillings.map(filling => filling.mark).join("")}F"
+  var job = drawn([marks[..3], marks[3..6], marks[6..9], marks[9..]])
+  job.metal = if @is_pure { pure } else { alloy }
+  job.liquid_cutoff = F64(@cutoff) / 10.0
+  if @has_contact_resistance {
+    job.mold_materials["iron"] = MoldMaterial { ..iron, contact_resistance: 2e-4 }
+  }
+
+  if @is_insulated[0] { job.cooling.top = none }
+  if @is_insulated[1] { job.cooling.side = none }
+  if @is_insulated[2] { job.cooling.bottom = none }
+  job
 }

@@ -1,7 +1,8 @@
 import math { pi }
+import ./grid { Extent }
 import ./job { Cooling, Surface, Timing }
 import ./pocket_log { Pocket }
-import ./samples { alloy, drawn, finished, pure, spray }
+import ./samples { AnyMold, alloy, drawn, finished, pure, spray }
 
 const necked = ["FFFF", "FFFF", "FFFF", "FFFF", "C...", "C...", "C...", "CCC.", "CCC.", "CCC."]
 
@@ -51,6 +52,19 @@ test "a pocket's time, place and ring volume match a calculation by hand, whatev
   expect pocket.center.r.is_near(0.025, 1e-12) and pocket.center.z.is_near(0.005, 1e-12)
   expect pocket.volume.is_near(pi * (0.03 * 0.03 - 0.02 * 0.02) * 0.01, 1e-18)
   expect (pocket.liquid_volume / pocket.volume).is_near(1.0 - 0.7 * (1.0 - cutoff), 1e-9)
+}
+
+test "a pocket of several cells has the place and the ring volume that are worked out by hand" {
+  // The neck starts solid, which leaves an L turned about the axis.
+  [pocket] = Simulation(drawn([".Fi", ".ci", ".Ci", ".CC"])).log.pockets else panic("expected one")
+  expect pocket.cells == [1, 2, 4]
+
+  // A tube from r 1 to 2 cm is 2 cm tall, and one from 2 to 3 cm is 1 cm tall.
+  (inner, outer) = (pi * 3e-4 * 0.02, pi * 5e-4 * 0.01)
+  expect pocket.volume.is_near(inner + outer, 1e-18)
+  expect pocket.center.r.is_near((0.015 * inner + 0.025 * outer) / (inner + outer), 1e-12)
+  expect pocket.center.z.is_near((0.01 * inner + 0.005 * outer) / (inner + outer), 1e-12)
+  expect pocket.extent == Extent { inner_radius: 0.01, outer_radius: 0.03, bottom: 0.0, top: 0.02 }
 }
 
 test "a pocket that forms and freezes within one step is still reported" {
@@ -114,25 +128,8 @@ test "solid metal in a furnace isn't taken for finished, and loses its freezing 
     and run.log.tracker.fed == [true, true]
 }
 
-table Filling | mark: Str {
-  casting     | "C"
-  feeder      | "F"
-  sand        | "s"
-  iron        | "i"
-  empty       | "."
-}
-
-type Tenths = Int where 0 <= it <= 9
-
-test "in any mold, the pockets of each step agree with its liquid fractions" (
-  fillings: [Filling; 10],
-  is_pure: Bool,
-  tenths: Tenths,
-) {
-  marks = "C{fillings.map(filling => filling.mark).join("")}F"
-  var job = drawn([marks[..3], marks[3..6], marks[6..9], marks[9..]])
-  job.metal = if is_pure { pure } else { alloy }
-  job.liquid_cutoff = F64(tenths) / 10.0
+test "in any mold, the pockets of each step agree with its liquid fractions" (mold: AnyMold) {
+  var job = mold.job()
   job.time.min_step = 0.2
   var run = Simulation(job)
   while run.time() < 10.0 {
