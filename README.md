@@ -63,6 +63,8 @@ Proved, for every input:
 - Given which cells are liquid, a cell counts as fed exactly when it has a liquid path to the feeder.
 - At each check of the paths, all liquid that has just lost its last path is put in a new pocket, and
   no solid or fed cell is. A pocket that only shrinks, splits or grows doesn't count as a new one.
+- Each pocket is one whole body of liquid, and no check reports a cell twice. Liquid that appears with
+  no path is reported too, unless it's joined to liquid that was already trapped.
 - A rejected step changes no cell, and adds no step, pocket or freezing time.
 
 Checked at every step: its residual and the total energy error. It's proved that no step is recorded
@@ -71,6 +73,5 @@ with either above its tolerance. Measuring them is only tested.
 Only tested:
 - The heat flow, against heat balances and three exact solutions: a flat front (within 0.5%), a round
   front and a cooling cylinder (1%). Also that steps do converge.
-- Which cells are liquid, when the paths are checked, that a pocket is one whole body of liquid, and
-  its time, place and volume.
+- Which cells are liquid, when the paths are checked, and a pocket's time, place and volume.
 - Reading the job, and all that's printed or saved, including the reason for a stop.

@@ -23,7 +23,7 @@ spec fn has_spread(columns: Int, open: [Bool], reached: [Bool], cell: Int) -> Bo
   }
 }
 
-proof fn path_begins(columns: Int, open: [Bool], starts: [Size], start: Size) {
+pub proof fn path_begins(columns: Int, open: [Bool], starts: [Size], start: Size) {
   require starts.has(start) and start < open.size
   claim if open[start] { has_path(columns, open, starts, start) }
 
@@ -65,5 +65,33 @@ proof fn no_path_escapes(columns: Int, open: [Bool], starts: [Size], reached: [B
     if is_path(columns, open, starts, route) { reached[route.cells[route.cells.size - 1]] }
   } by {
     prove every at in 0..route.cells.size { reached[route.cells[at]] }
+  }
+}
+
+// A path can be walked backward, so whatever reaches its end also reaches its seed.
+pub proof fn paths_meet(columns: Int, open: [Bool], starts: [Size], seed: Size, cell: Int) {
+  claim if has_path(columns, open, [seed], cell) and has_path(columns, open, starts, cell) {
+    has_path(columns, open, starts, seed)
+  }
+
+  prove every route: Route {
+    if is_path(columns, open, [seed], route)
+        and has_path(columns, open, starts, route.cells[route.cells.size - 1]) {
+      has_path(columns, open, starts, seed)
+    }
+  } by {
+    walk_back(columns, open, starts, seed, route, route.cells.size - 1)
+  }
+}
+
+proof fn walk_back(columns: Int, open: [Bool], starts: [Size], seed: Size, route: Route, at: Int) {
+  require is_path(columns, open, [seed], route) and 0 <= at < route.cells.size
+  require has_path(columns, open, starts, route.cells[at])
+  claim has_path(columns, open, starts, seed)
+  decreases at
+
+  if at > 0 {
+    path_extends(columns, open, starts, route.cells[at], route.cells[at - 1])
+    walk_back(columns, open, starts, seed, route, at - 1)
   }
 }

@@ -1,5 +1,5 @@
 // Decides which liquid is fed, and notices when some is cut off.
-import ./paths { has_path, reachable }
+import ./paths { has_path, path_begins, paths_meet, reachable }
 
 pub type Tracker {
   pub readonly columns: Size,
@@ -41,6 +41,15 @@ pub fn Tracker.update(edit self, liquid: [Bool]) -> List<Pool> {
     }
   }
 
+  // So is liquid that appears with no path, unless it's joined to an earlier pocket.
+  claim every cell in 0..liquid.size {
+    if liquid[cell] and not @fed[cell] { is_accounted_for(old self, liquid, result, cell) }
+  }
+
+  // Each pool is one whole body of liquid, and no cell is reported twice.
+  claim every pool in result { is_whole_body(@columns, liquid, pool.cells) }
+  claim are_apart(result)
+
   // A pocket isn't reported again: each has liquid that was fed until now, or is all new.
   claim every pool in result { is_news(pool, old @liquid, old @fed) }
 
@@ -49,6 +58,35 @@ pub fn Tracker.update(edit self, liquid: [Bool]) -> List<Pool> {
   @liquid = liquid
   @fed = fed
   pools
+}
+
+pub spec fn is_accounted_for(before: Tracker, liquid: [Bool], pools: [Pool], cell: Size) -> Bool {
+  (any pool in pools { pool.cells.has(cell) }) or any earlier in 0..before.liquid.size {
+    before.liquid[earlier]
+      and not before.fed[earlier]
+      and (earlier == cell or has_path(before.columns, liquid, [cell], earlier))
+  }
+}
+
+// Whether the cells are those that have a liquid path from one of them, each listed once.
+pub spec fn is_whole_body(columns: Int, liquid: [Bool], cells: [Size]) -> Bool {
+  is_rising(cells) and any seed in cells {
+    every cell in 0..liquid.size { cells.has(cell) == has_path(columns, liquid, [seed], cell) }
+  }
+}
+
+pub spec fn is_rising(cells: [Size]) -> Bool {
+  every later in 0..cells.size {
+    every earlier in 0..later { cells[earlier] < cells[later] }
+  }
+}
+
+pub spec fn are_apart(pools: [Pool]) -> Bool {
+  every later in 0..pools.size {
+    every earlier in 0..later {
+      every cell in pools[later].cells { not pools[earlier].cells.has(cell) }
+    }
+  }
 }
 
 pub spec fn is_news(pool: Pool, was_liquid: [Bool], was_fed: [Bool]) -> Bool {
@@ -62,6 +100,16 @@ pub spec fn is_news(pool: Pool, was_liquid: [Bool], was_fed: [Bool]) -> Bool {
 
 fn new_pools(before: Tracker, liquid: [Bool], fed: [Bool]) -> List<Pool> {
   require liquid.size == before.liquid.size and fed.size == liquid.size
+  proved require every cell in 0..liquid.size {
+    fed[cell] == has_path(before.columns, liquid, before.feeder, cell)
+  }
+
+  claim every pool in result { is_whole_body(before.columns, liquid, pool.cells) }
+  claim are_apart(result)
+  claim every cell in 0..liquid.size {
+    if liquid[cell] and not fed[cell] { is_accounted_for(before, liquid, result, cell) }
+  }
+
   claim every pool in result {
     every cell in pool.cells { cell < liquid.size and liquid[cell] and not fed[cell] }
   }
@@ -88,11 +136,28 @@ fn new_pools(before: Tracker, liquid: [Bool], fed: [Bool]) -> List<Pool> {
     }
 
     invariant every pool in pools { is_news(pool, before.liquid, before.fed) }
+    invariant every pool in pools { is_whole_body(before.columns, liquid, pool.cells) }
+    invariant are_apart(pools)
+    invariant every cell in 0..seed {
+      if trapped[cell] { is_accounted_for(before, liquid, pools, cell) }
+    }
 
     if not trapped[seed] or before.is_trapped(seed) { continue }
     if pools.any(pool => pool.cells.has(seed)) { continue }
 
-    cells = marked_cells(reachable(before.columns, trapped, [seed]))
+    cells = marked_cells(reachable(before.columns, liquid, [seed]))
+    proof path_begins(before.columns, liquid, [seed], seed)
+    prove is_whole_body(before.columns, liquid, cells)
+    prove every cell in cells { trapped[cell] } by {
+      paths_meet(before.columns, liquid, before.feeder, seed, cell)
+    }
+
+    prove every pool in pools {
+      every cell in cells { not pool.cells.has(cell) }
+    } by {
+      bodies_are_apart(before.columns, liquid, pool.cells, seed)
+    }
+
     was_fed = cells.any(cell => before.fed[cell])
 
     // Otherwise an old pocket has only melted some of its wall.
@@ -105,6 +170,7 @@ fn new_pools(before: Tracker, liquid: [Bool], fed: [Bool]) -> List<Pool> {
 pub fn Tracker.is_trapped(self, cell: Size) -> Bool { @liquid[cell] and not @fed[cell] }
 
 pub fn marked_cells(marks: [Bool]) -> List<Size> {
+  claim is_rising(result)
   claim every cell in result { cell < marks.size and marks[cell] }
   claim every cell in 0..marks.size {
     if marks[cell] { result.has(cell) }
@@ -112,8 +178,27 @@ pub fn marked_cells(marks: [Bool]) -> List<Size> {
 
   var cells = List<Size>()
   for cell, is_marked in marks {
+    invariant is_rising(cells) and every earlier in cells { earlier < cell }
+
     if is_marked { cells.push(cell) }
   }
 
   cells
+}
+
+proof fn bodies_are_apart(columns: Int, liquid: [Bool], body: [Size], seed: Size) {
+  require is_whole_body(columns, liquid, body) and seed < liquid.size and not body.has(seed)
+  claim every cell in 0..liquid.size {
+    if has_path(columns, liquid, [seed], cell) { not body.has(cell) }
+  }
+
+  prove every other in body {
+    every cell in 0..liquid.size {
+      if has_path(columns, liquid, [seed], cell) and has_path(columns, liquid, [other], cell) {
+        has_path(columns, liquid, [other], seed)
+      }
+    }
+  } by {
+    paths_meet(columns, liquid, [other], seed, cell)
+  }
 }
