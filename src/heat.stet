@@ -25,6 +25,8 @@ pub data Attempt { heat: Heat, errors: Errors, iterations: Int }
 
 // Returns the last iteration whether or not it converged, for the caller to accept or reject.
 pub fn attempt_step(layout: Layout, start: Heat, seconds: F64, tolerances: Tolerances) -> Attempt {
+  claim result.heat.enthalpy.size == start.enthalpy.size
+
   equations = Equations {
     layout,
     start,

@@ -26,6 +26,8 @@ pub data Layout {
 }
 
 pub fn Layout.new(job: Job) -> Layout {
+  claim if succeeds { result.start_enthalpy.size == result.roles.size }
+
   for name in ["casting", "feeder"] {
     if job.mold_materials.has(name) {
       fail InvalidJob { message: "a mold material can't be named \"{name}\"" }
@@ -64,7 +66,11 @@ pub fn Layout.cells_where(self, test: fn(Size) -> Bool) -> List<Size> {
   cells
 }
 
-pub fn Layout.metal_cells(self) -> List<Size> { @cells_where(cell => @roles[cell].is_metal) }
+pub fn Layout.metal_cells(self) -> List<Size> {
+  claim every cell in 0..@roles.size { result.has(cell) == @roles[cell].is_metal }
+
+  @cells_where(cell => @roles[cell].is_metal)
+}
 
 fn Layout.fill_region(edit self, job: Job, index: Size) {
   region = job.regions[index]

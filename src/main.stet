@@ -25,6 +25,9 @@ Options is cli.Cli { job as "JOB" }
 
 // Runs to the end, printing each pocket as it forms and the front at each report time.
 fn follow(edit run: Simulation, timing: Timing, show_front: fn(Simulation)) -> Ending {
+  // However the run ends, its last cells have had their paths checked.
+  claim run.log.open_group is none
+
   var reports = 0, pockets_shown: Size = 0
   loop {
     ending = run.ending(timing.end)

@@ -31,9 +31,44 @@ pub type PocketLog {
   pub readonly open_group: Group?,
   pocket_time: F64,
 }
+  // The run has one pocket for each pool that the tracker has found, and no other.
+  claim @pockets.size == @tracker.reported.size
+    and every at in 0..@pockets.size { is_pocket_of(@pockets[at], @tracker.reported[at]) }
+  // Unless a group is open, the paths have been checked for the cells that are liquid now.
+  claim @liquid.size == @tracker.liquid.size
+  claim if @open_group is none { @tracker.liquid == @liquid }
+
+pub spec fn is_pocket_of(pocket: Pocket, pool: Pool) -> Bool {
+  pocket.cells == pool.cells and pocket.was_fed == pool.was_fed
+}
+
+// Whether the earlier pockets are all still there, as they were.
+pub spec fn keeps_pockets(earlier: PocketLog, later: PocketLog) -> Bool {
+  earlier.pockets.size <= later.pockets.size
+    and every at in 0..earlier.pockets.size { identical(later.pockets[at], earlier.pockets[at]) }
+}
+
+// Whether a cell is still fed, or is in one of the pockets from `first` on.
+pub spec fn is_fed_or_reported(log: PocketLog, first: Int, cell: Int) -> Bool {
+  (0 <= cell < log.tracker.fed.size and log.tracker.fed[cell])
+    or any at in max(first, 0)..log.pockets.size {
+      any each in log.pockets[at].cells { each == cell }
+    }
+}
 
 // Reports any liquid that's isolated from the beginning.
 pub fn PocketLog.new(layout: Layout, take liquid: List<Bool>, pocket_time: F64) -> PocketLog {
+  claim result.liquid == liquid and result.open_group is none
+  claim result.tracker.columns == layout.grid.columns
+  claim every cell in 0..layout.roles.size {
+    result.tracker.feeder.has(cell) == (layout.roles[cell] is :feeder)
+  }
+
+  // All liquid that starts with no path is in a pocket.
+  claim every cell in 0..liquid.size {
+    if liquid[cell] { is_fed_or_reported(result, 0, cell) }
+  }
+
   feeder = layout.cells_where(cell => layout.roles[cell] is :feeder)
   var tracker = Tracker(layout.grid.columns, liquid.size, feeder)
   pools = tracker.update(liquid)
@@ -44,7 +79,53 @@ pub fn PocketLog.new(layout: Layout, take liquid: List<Bool>, pocket_time: F64) 
 // Notes the cells that passed the cutoff in one step, earliest first. Paths are checked for each
 // group, since a pocket may form and freeze within the step.
 pub fn PocketLog.note_step(edit self, layout: Layout, span: Frozen<Span>, crossings: [Crossing]) {
-  for crossing in crossings {
+  claim keeps_pockets(old self, self)
+  claim @liquid.size == (old @liquid).size
+  claim @tracker.feeder == old @tracker.feeder and @tracker.columns == old @tracker.columns
+
+  // No group stays open for longer than the tolerance.
+  claim not @is_group_over(span.end.time)
+
+  claim every cell in 0..@liquid.size {
+    if any crossing in crossings { crossing.cell == cell } {
+      any crossing in crossings {
+        crossing.cell == cell and crossing.is_rising == @liquid[cell]
+      }
+    } else {
+      @liquid[cell] == (old @liquid)[cell]
+    }
+  }
+
+  claim every cell in 0..@liquid.size {
+    if (old @tracker.fed)[cell]
+        and (old @liquid)[cell]
+        and (every crossing in crossings { crossing.cell != cell }) {
+      is_fed_or_reported(self, (old @pockets).size, cell)
+    }
+  }
+
+  for done, crossing in crossings {
+    invariant keeps_pockets(old self, self)
+    invariant @liquid.size == (old @liquid).size
+    invariant @tracker.feeder == old @tracker.feeder and @tracker.columns == old @tracker.columns
+    invariant every cell in 0..@liquid.size {
+      if any at in 0..done { crossings[at].cell == cell } {
+        any at in 0..done {
+          crossings[at].cell == cell and crossings[at].is_rising == @liquid[cell]
+        }
+      } else {
+        @liquid[cell] == (old @liquid)[cell]
+      }
+    }
+
+    invariant every cell in 0..@liquid.size {
+      if (old @tracker.fed)[cell]
+          and (old @liquid)[cell]
+          and (every other in crossings { other.cell != cell }) {
+        is_fed_or_reported(self, (old @pockets).size, cell)
+      }
+    }
+
     if @is_group_over(crossing.time) { @close_group(layout) }
     first_time = @open_group?.first_time else crossing.time
     @open_group = Group { first_time, last_time: crossing.time, span }
@@ -60,11 +141,28 @@ fn PocketLog.is_group_over(self, time: F64) -> Bool {
 
 // Checks the paths, and adds a pocket for each pool that the open group has cut off.
 pub fn PocketLog.close_group(edit self, layout: Layout) {
+  claim @open_group is none and @liquid == old @liquid
+  claim @tracker.feeder == old @tracker.feeder and @tracker.columns == old @tracker.columns
+  claim keeps_pockets(old self, self)
+  claim every cell in 0..@liquid.size {
+    if (old @tracker.fed)[cell] and @liquid[cell] {
+      is_fed_or_reported(self, (old @pockets).size, cell)
+    }
+  }
+
+  // A new pocket has the group's time, and the volume of its own cells' rings.
+  claim every pocket in @pockets[(old @pockets).size..] {
+    old @open_group is some(group)
+      and identical(pocket.time, group.last_time)
+      and identical(pocket.volume, layout.grid.total_volume(pocket.cells))
+  }
+
   group = @open_group.take() else return
   time = group.last_time
-  for pool in @tracker.update(@liquid) {
-    @pockets.push(measure(layout, pool, time, cell => group.span.enthalpy_at(time, cell)))
-  }
+  pools = @tracker.update(@liquid)
+  @pockets.append(
+    pools.map(pool => measure(layout, pool, time, cell => group.span.enthalpy_at(time, cell)))
+  )
 }
 
 fn measure(layout: Layout, pool: Pool, time: F64, enthalpy: fn(Size) -> F64) -> Pocket {

@@ -6,6 +6,9 @@ pub type Tracker {
   pub readonly feeder: List<Size>,
   pub readonly liquid: List<Bool>,
   pub readonly fed: List<Bool>,
+
+  // Every pool that `update` has returned, in order.
+  pub readonly reported: ProofOnly<List<Pool>>,
 }
   claim @columns > 0 and @fed.size == @liquid.size
   claim every cell in @feeder { cell < @liquid.size }
@@ -21,13 +24,14 @@ pub fn Tracker.new(columns: Size, cell_count: Size, take feeder: List<Size>) -> 
   require every cell in feeder { cell < cell_count }
 
   nothing = List.filled(cell_count, false)
-  Tracker { columns, feeder, liquid: nothing, fed: nothing }
+  Tracker { columns, feeder, liquid: nothing, fed: nothing, reported: proof_only([]) }
 }
 
 // Records which cells are liquid now, and returns the pools that this change has cut off.
 pub fn Tracker.update(edit self, liquid: [Bool]) -> List<Pool> {
   require liquid.size == @liquid.size
   claim @liquid == liquid and @feeder == old @feeder and @columns == old @columns
+  claim @reported == old @reported + result
 
   // Nothing is reported that's solid, or that still has a path.
   claim every pool in result {
@@ -57,6 +61,7 @@ pub fn Tracker.update(edit self, liquid: [Bool]) -> List<Pool> {
   pools = new_pools(self, liquid, fed)
   @liquid = liquid
   @fed = fed
+  @reported = proof_only(@reported + pools)
   pools
 }
 

@@ -2,7 +2,7 @@
 import ./crossings { Instant, Span }
 import ./job { Job }
 import ./layout { Layout }
-import ./pocket_log { PocketLog }
+import ./pocket_log { PocketLog, is_fed_or_reported, keeps_pockets }
 import ./stepper { Step, Stepper }
 
 // A run that has stopped holds the step that was rejected.
@@ -20,8 +20,27 @@ pub type Simulation {
   // A cell counts as liquid while its enthalpy is above this.
   liquid_level: F64,
 }
+  // A cell counts as liquid exactly when it's metal, and the heat that's kept is above the cutoff.
+  claim @log.liquid.size == @layout.roles.size and @stepper.heat.enthalpy.size == @layout.roles.size
+  claim every cell in 0..@layout.roles.size {
+    @log.liquid[cell]
+      == (@layout.roles[cell].is_metal and @stepper.heat.enthalpy[cell] > @liquid_level)
+  }
+  // Paths run on the job's own grid, from its own feeder.
+  claim @log.tracker.columns == @layout.grid.columns
+  claim every cell in 0..@layout.roles.size {
+    @log.tracker.feeder.has(cell) == (@layout.roles[cell] is :feeder)
+  }
+  claim every cell in 0..@layout.roles.size {
+    @metal_cells.has(cell) == @layout.roles[cell].is_metal
+  }
 
 pub fn Simulation.new(job: Job) -> Simulation {
+  claim if succeeds {
+    identical(result.liquid_level, job.liquid_cutoff * job.metal.melted_enthalpy())
+      and identical(result.stepper.tolerances, job.tolerances)
+  }
+
   layout = Layout(job)
   enthalpy = layout.start_enthalpy
   liquid_level = job.liquid_cutoff * job.metal.melted_enthalpy()
@@ -47,13 +66,23 @@ pub fn Simulation.time(self) -> F64 { @stepper.time }
 // Takes one step, which ends no later than `until`.
 pub fn Simulation.advance(edit self, until: F64) {
   require @time() < until
+  claim identical(@layout, old @layout) and identical(@liquid_level, old @liquid_level)
 
   // A rejected step changes no cell, and adds no pocket or freezing time.
   claim if fails { identical(self, old self) }
 
+  // No pocket is lost or changed, and fed liquid never becomes trapped without a new one.
+  claim keeps_pockets(old @log, @log)
+  claim every cell in 0..@log.liquid.size {
+    if (old @log).tracker.fed[cell] and (old @log).liquid[cell] and @log.liquid[cell] {
+      is_fed_or_reported(@log, (old @log).pockets.size, cell)
+    }
+  }
+
   start = Instant { time: @time(), enthalpy: @stepper.heat.enthalpy }
   @stepper.advance(@layout, until)
-  span = Frozen.of(Span { start, end: Instant { time: @time(), enthalpy: @stepper.heat.enthalpy } })
+  end = Instant { time: @stepper.time, enthalpy: @stepper.heat.enthalpy }
+  span = Frozen.of(Span { start, end })
 
   for crossing in span.crossings(@metal_cells, 0.0) {
     @frozen_at[crossing.cell] = if crossing.is_rising { none } else { crossing.time }
@@ -64,7 +93,12 @@ pub fn Simulation.advance(edit self, until: F64) {
 
 // Call this when no step will follow, since the last cells to pass the cutoff may have left a
 // pocket.
-pub fn Simulation.finish(edit self) { @log.close_group(@layout) }
+pub fn Simulation.finish(edit self) {
+  claim @log.open_group is none and keeps_pockets(old @log, @log)
+  claim identical(@stepper, old @stepper)
+
+  @log.close_group(@layout)
+}
 
 // This is none for an empty cell.
 pub fn Simulation.temperature(self, cell: Size) -> F64? {

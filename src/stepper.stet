@@ -38,6 +38,7 @@ pub fn Stepper.new(layout: Layout, timing: Timing, tolerances: Tolerances) -> St
 pub fn Stepper.advance(edit self, layout: Layout, until: F64) {
   require @time < until
   claim identical(@tolerances, old @tolerances)
+  claim @heat.enthalpy.size == (old @heat).enthalpy.size
   claim if succeeds { @steps.size == (old @steps).size + 1 }
 
   // A rejected step leaves no trace.
