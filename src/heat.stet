@@ -21,22 +21,51 @@ pub fn Errors.are_within(self, tolerances: Tolerances) -> Bool {
   @residual <= tolerances.residual and @energy <= tolerances.energy
 }
 
+// These three say what a step's errors are, given only the heat before and after it. They're for
+// claims, so keep them apart from the solver's own sums.
+pub fn cell_residual(layout: Layout, start: Heat, end: Heat, seconds: F64, cell: Size) -> F64 {
+  material = layout.materials[cell] else return 0.0
+  inflow = Network(layout, start.enthalpy).inflows(temperatures_of(layout, end.enthalpy))[cell]
+  volume = layout.grid.volume(cell)
+  joules = inflow * seconds - volume * (end.enthalpy[cell] - start.enthalpy[cell])
+  joules.abs() / (volume * material.heat_capacity())
+}
+
+pub fn total_lost(layout: Layout, start: Heat, end: Heat, seconds: F64) -> F64 {
+  watts = Network(layout, start.enthalpy).surface_loss(temperatures_of(layout, end.enthalpy))
+  start.lost + watts * seconds
+}
+
+pub fn total_energy_error(layout: Layout, end: Heat) -> F64 {
+  energy_error(layout, volumes_of(layout, end.enthalpy.size), end)
+}
+
 pub data Attempt { heat: Heat, errors: Errors, iterations: Int }
 
 // Returns the last iteration whether or not it converged, for the caller to accept or reject.
 pub fn attempt_step(layout: Layout, start: Heat, seconds: F64, tolerances: Tolerances) -> Attempt {
   claim result.heat.enthalpy.size == start.enthalpy.size
 
+  // The errors are those of the heat that's returned.
+  claim identical(result.heat.lost, total_lost(layout, start, result.heat, seconds))
+  claim identical(result.errors.energy, total_energy_error(layout, result.heat))
+  claim result.errors.residual.is_nan() or every cell in 0..layout.materials.size {
+    cell_residual(layout, start, result.heat, seconds, cell) <= result.errors.residual
+  }
+
   equations = Equations {
     layout,
     start,
     seconds,
     network: Network(layout, start.enthalpy),
-    volumes: List.filled_by(start.enthalpy.size, cell => layout.grid.volume(cell)),
+    volumes: volumes_of(layout, start.enthalpy.size),
   }
 
   var guess = equations.evaluate(start.enthalpy), iterations = 0
   while iterations < tolerances.max_iterations {
+    invariant guess.heat.enthalpy.size == start.enthalpy.size
+    invariant identical(guess, equations.evaluate(guess.heat.enthalpy))
+
     iterations += 1
     previous = guess.errors.residual
     is_last = iterations == tolerances.max_iterations
@@ -73,23 +102,40 @@ type Equations {
 // `surplus` is the joules that flow into each cell during the step, less those that it stores.
 type Guess { heat: Heat, surplus: List<F64>, errors: Errors }
 
-fn Equations.evaluate(self, take enthalpy: List<F64>) -> Guess {
+fn volumes_of(layout: Layout, count: Size) -> List<F64> {
+  List.filled_by(count, cell => layout.grid.volume(cell))
+}
+
+fn temperatures_of(layout: Layout, enthalpy: [F64]) -> List<F64> {
   var temperatures = List.filled(enthalpy.size, 0.0)
-  for cell, filling in @layout.materials {
+  for cell, filling in layout.materials {
     if filling is some(material) { temperatures[cell] = material.temperature(enthalpy[cell]) }
   }
 
+  temperatures
+}
+
+fn Equations.evaluate(self, take enthalpy: List<F64>) -> Guess {
+  temperatures = temperatures_of(@layout, enthalpy)
   inflows = @network.inflows(temperatures)
   surplus = List.filled_by(enthalpy.size, cell => {
     inflows[cell] * @seconds - @volumes[cell] * (enthalpy[cell] - @start.enthalpy[cell])
   })
 
   heat = Heat { enthalpy, lost: @start.lost + @network.surface_loss(temperatures) * @seconds }
-  errors = Errors { residual: @residual(surplus), energy: @energy_error(heat) }
+  errors = Errors { residual: @residual(surplus), energy: energy_error(@layout, @volumes, heat) }
   Guess { heat, surplus, errors }
 }
 
 fn Equations.residual(self, surplus: [F64]) -> F64 {
+  require @layout.materials.size <= min(surplus.size, @volumes.size)
+  claim result.is_nan() or result >= 0.0
+  claim result.is_nan() or every cell, filling in @layout.materials {
+    if filling is some(material) {
+      surplus[cell].abs() / (@volumes[cell] * material.heat_capacity()) <= result
+    }
+  }
+
   var worst = 0.0
   for cell, filling in @layout.materials {
     material = filling else continue
@@ -101,14 +147,14 @@ fn Equations.residual(self, surplus: [F64]) -> F64 {
   worst
 }
 
-fn Equations.energy_error(self, heat: Heat) -> F64 {
+fn energy_error(layout: Layout, volumes: [F64], heat: Heat) -> F64 {
   var gained = 0.0, metal_volume = 0.0
-  for cell, volume in @volumes {
-    gained += volume * (heat.enthalpy[cell] - @layout.start_enthalpy[cell])
-    if @layout.roles[cell].is_metal { metal_volume += volume }
+  for cell, volume in volumes {
+    gained += volume * (heat.enthalpy[cell] - layout.start_enthalpy[cell])
+    if layout.roles[cell].is_metal { metal_volume += volume }
   }
 
-  (gained + heat.lost).abs() / (metal_volume * @layout.metal.density * @layout.metal.latent_heat)
+  (gained + heat.lost).abs() / (metal_volume * layout.metal.density * layout.metal.latent_heat)
 }
 
 // One Newton iteration. A cell stops at the end of its segment of the enthalpy curve, since the

@@ -28,6 +28,10 @@ fn follow(edit run: Simulation, timing: Timing, show_front: fn(Simulation)) -> E
   // However the run ends, its last cells have had their paths checked.
   claim run.log.open_group is none
 
+  // The run stops at the first step that can't be accepted, and only then.
+  claim before Simulation.advance(_, _) { Simulation.advance never failed }
+  claim (result is :stopped(_)) == Simulation.advance failed _
+
   var reports = 0, pockets_shown: Size = 0
   loop {
     ending = run.ending(timing.end)
@@ -61,6 +65,9 @@ fn print_new_pockets(run: Simulation, edit shown: Size) {
 type Failure { exit_code: u8, message: Text }
 
 fn simulate_job(options: Options) {
+  // A run that stopped is never taken for a success.
+  claim if succeeds { Simulation.advance never failed }
+
   path = options.job.path()
   text = io.read_text(path) catch e { fail Failure { exit_code: exit_invalid, message: "{e}" } }
   job = parse(text)

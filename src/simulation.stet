@@ -1,5 +1,6 @@
 // A run in progress: its accepted steps, and the freezing and the pockets that they've brought.
 import ./crossings { Instant, Span }
+import ./heat { cell_residual, total_energy_error }
 import ./job { Job }
 import ./layout { Layout }
 import ./pocket_log { PocketLog, is_fed_or_reported, keeps_pockets }
@@ -70,6 +71,19 @@ pub fn Simulation.advance(edit self, until: F64) {
 
   // A rejected step changes no cell, and adds no pocket or freezing time.
   claim if fails { identical(self, old self) }
+
+  // The run's heat changes only by a step that's within tolerance.
+  claim identical(@stepper.tolerances, old @stepper.tolerances)
+  claim if succeeds {
+    every cell in 0..@layout.materials.size {
+      cell_residual(@layout, old @stepper.heat, @stepper.heat, @time() - old @time(), cell)
+        <= @stepper.tolerances.residual
+    }
+  }
+
+  claim if succeeds {
+    total_energy_error(@layout, @stepper.heat) <= @stepper.tolerances.energy
+  }
 
   // No pocket is lost or changed, and fed liquid never becomes trapped without a new one.
   claim keeps_pockets(old @log, @log)

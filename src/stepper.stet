@@ -1,5 +1,5 @@
 // Chooses the length of each time step, and accepts or rejects its result.
-import ./heat { Errors, Heat, attempt_step }
+import ./heat { Errors, Heat, attempt_step, cell_residual, total_energy_error, total_lost }
 import ./job { Timing, Tolerances }
 import ./layout { Layout }
 
@@ -40,6 +40,28 @@ pub fn Stepper.advance(edit self, layout: Layout, until: F64) {
   claim identical(@tolerances, old @tolerances)
   claim @heat.enthalpy.size == (old @heat).enthalpy.size
   claim if succeeds { @steps.size == (old @steps).size + 1 }
+
+  // The heat that's kept is within both tolerances, for the time that has really gone by.
+  claim if succeeds {
+    every cell in 0..layout.materials.size {
+      cell_residual(layout, old @heat, @heat, @time - old @time, cell) <= @tolerances.residual
+    }
+  }
+
+  claim if succeeds {
+    identical(@heat.lost, total_lost(layout, old @heat, @heat, @time - old @time))
+      and total_energy_error(layout, @heat) <= @tolerances.energy
+  }
+
+  // It gives up only on a step that it has really tried, and found to be out of tolerance.
+  claim if fails Rejected(rejected) {
+    identical(
+      rejected.step.errors,
+      attempt_step(layout, @heat, rejected.step.seconds, @tolerances).errors,
+    )
+      and not (rejected.step.errors.residual <= @tolerances.residual
+        and rejected.step.errors.energy <= @tolerances.energy)
+  }
 
   // A rejected step leaves no trace.
   claim if fails { identical(self, old self) }
