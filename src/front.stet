@@ -43,12 +43,45 @@ pub data HotSpot { time: F64, place: Point }
 
 // The last cell of the casting or the feeder to freeze. It's none until they all have.
 pub fn last_to_freeze(run: Simulation, role: Role) -> HotSpot? {
+  // It names a cell of that part, and none froze later.
+  claim if result is some(spot) {
+    any cell in run.metal_cells {
+      run.layout.roles[cell] == role and is_spot_of(run, cell, spot)
+    }
+  }
+
+  claim every cell in run.metal_cells {
+    if run.layout.roles[cell] == role and result is some(spot) {
+      run.frozen_at[cell] is some(time) and not (time > spot.time)
+    }
+  }
+
+  claim if result is none {
+    (any cell in run.metal_cells {
+      run.layout.roles[cell] == role and run.frozen_at[cell] is none
+    }) or every cell in run.metal_cells { run.layout.roles[cell] != role }
+  }
+
   var last: HotSpot? = none
-  for cell in run.metal_cells.filter(each => run.layout.roles[each] == role) {
+  cells = run.metal_cells.filter(each => run.layout.roles[each] == role)
+  for done, cell in cells {
+    invariant (last is none) == (done == 0)
+    invariant if last is some(spot) {
+      (any at in 0..done { is_spot_of(run, cells[at], spot) }) and every at in 0..done {
+        run.frozen_at[cells[at]] is some(time) and not (time > spot.time)
+      }
+    }
+
     time = try run.frozen_at[cell]
-    if last is some(spot) and spot.time >= time { continue }
+    if last is some(spot) and not (time > spot.time) { continue }
     last = HotSpot { time, place: run.layout.grid.center(cell) }
   }
 
   last
+}
+
+pub spec fn is_spot_of(run: Simulation, cell: Size, spot: HotSpot) -> Bool {
+  run.frozen_at.get(cell) is some(some(time))
+    and identical(spot.time, time)
+    and identical(spot.place, run.layout.grid.center(cell))
 }

@@ -20,3 +20,17 @@ test "the last place to freeze is named only once it has frozen" {
   expect last_to_freeze(run, :feeder) is none
   expect last_to_freeze(finished(job), :feeder)?.place == job.grid.center(3)
 }
+
+test "the last place to freeze is the farthest from the cooling, wherever that's listed" {
+  (cooling, cell) = each((Cooling { top: spray }, 0), (Cooling { top: spray, bottom: spray }, 2))
+  run = finished(Job { ..drawn(["F", "C", "C", "C", "C"]), cooling })
+  expect last_to_freeze(run, :casting) is some(spot)
+    and spot.place == run.layout.grid.center(cell)
+    and spot.time == run.frozen_at[cell]
+}
+
+test "a front that's level lies between its two rows" {
+  expect Front(Simulation(drawn(["F", "c"]))).points is [point]
+    and point.r.is_near(0.005, 1e-12)
+    and point.z.is_near(0.01, 1e-12)
+}

@@ -67,6 +67,7 @@ pub fn Layout.cells_where(self, test: fn(Size) -> Bool) -> List<Size> {
 }
 
 pub fn Layout.metal_cells(self) -> List<Size> {
+  claim every cell in result { cell < @roles.size }
   claim every cell in 0..@roles.size { result.has(cell) == @roles[cell].is_metal }
 
   @cells_where(cell => @roles[cell].is_metal)

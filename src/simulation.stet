@@ -1,5 +1,5 @@
 // A run in progress: its accepted steps, and the freezing and the pockets that they've brought.
-import ./crossings { Instant, Span }
+import ./crossings { Crossing, Instant, Span }
 import ./heat { cell_residual, total_energy_error }
 import ./job { Job }
 import ./layout { Layout }
@@ -27,6 +27,11 @@ pub type Simulation {
     @log.liquid[cell]
       == (@layout.roles[cell].is_metal and @stepper.heat.enthalpy[cell] > @liquid_level)
   }
+  // Metal has a freezing time exactly when it's wholly solid.
+  claim @frozen_at.size == @layout.roles.size
+  claim every cell in @metal_cells {
+    cell < @layout.roles.size and (@frozen_at[cell] is none) == (@stepper.heat.enthalpy[cell] > 0.0)
+  }
   // Paths run on the job's own grid, from its own feeder.
   claim @log.tracker.columns == @layout.grid.columns
   claim every cell in 0..@layout.roles.size {
@@ -49,7 +54,7 @@ pub fn Simulation.new(job: Job) -> Simulation {
   metal_cells = layout.metal_cells()
   for cell in metal_cells {
     liquid[cell] = enthalpy[cell] > liquid_level
-    if enthalpy[cell] <= 0.0 { frozen_at[cell] = 0.0 }
+    if not (enthalpy[cell] > 0.0) { frozen_at[cell] = 0.0 }
   }
 
   Simulation {
@@ -98,11 +103,24 @@ pub fn Simulation.advance(edit self, until: F64) {
   end = Instant { time: @stepper.time, enthalpy: @stepper.heat.enthalpy }
   span = Frozen.of(Span { start, end })
 
-  for crossing in span.crossings(@metal_cells, 0.0) {
-    @frozen_at[crossing.cell] = if crossing.is_rising { none } else { crossing.time }
+  note_freezing(edit @frozen_at, span.crossings(@metal_cells, 0.0))
+  @log.note_step(@layout, span, span.crossings(@metal_cells, @liquid_level))
+}
+
+fn note_freezing(edit frozen_at: [F64?], crossings: [Crossing]) {
+  claim every cell in 0..frozen_at.size {
+    if any crossing in crossings { crossing.cell == cell } {
+      any crossing in crossings {
+        crossing.cell == cell and crossing.is_rising == (frozen_at[cell] is none)
+      }
+    } else {
+      identical(frozen_at[cell], (old frozen_at)[cell])
+    }
   }
 
-  @log.note_step(@layout, span, span.crossings(@metal_cells, @liquid_level))
+  for crossing in crossings {
+    frozen_at[crossing.cell] = if crossing.is_rising { none } else { crossing.time }
+  }
 }
 
 // Call this when no step will follow, since the last cells to pass the cutoff may have left a
@@ -126,6 +144,10 @@ pub fn Simulation.ending(self, end_time: F64) -> Ending? {
 
 // Whether all of the metal is solid, and nothing is hot enough to melt it again.
 pub fn Simulation.is_frozen_for_good(self) -> Bool {
+  claim if result {
+    every cell in @metal_cells { not (@stepper.heat.enthalpy[cell] > 0.0) }
+  }
+
   if @metal_cells.any(cell => @frozen_at[cell] is none) { return false }
   solidus = @layout.metal.solidus
   hot_cells = @layout.cells_where(cell => @temperature(cell) is some(degrees) and degrees > solidus)

@@ -128,6 +128,17 @@ test "solid metal in a furnace isn't taken for finished, and loses its freezing 
     and run.log.tracker.fed == [true, true]
 }
 
+test "solid metal isn't taken for finished while anything is above its solidus" {
+  (degrees, is_over) = each((590.0, true), (630.0, false))
+  var job = Job { ..drawn(["Fh", "Ch"]), metal: alloy, cooling: Cooling {} }
+  for edit region in job.regions { region.temperature = 590.0 }
+  furnace = Job { ..job, cooling: Cooling { top: Surface { ..spray, ambient: degrees } } }
+  expect Simulation(furnace).is_frozen_for_good() == is_over
+
+  job.regions[1].temperature = degrees
+  expect Simulation(job).is_frozen_for_good() == is_over
+}
+
 test "in any mold, the pockets of each step agree with its liquid fractions" (mold: AnyMold) {
   var job = mold.job()
   job.time.min_step = 0.2
