@@ -152,6 +152,59 @@ test "--out saves what was reported" with scenarios {
   })
 }
 
+test "each pocket is printed once, in order, and saved" with scenarios {
+  with_tool(() => {
+    // This adds a ring at the axis, with a gap between it and the tube.
+    core = `{ "cylinder": { "radius": 0.01, "bottom": 0, "top": 0.01 } }`
+    change_job(
+      `"regions": [`,
+      `"regions": [{ "material": "casting", "temperature": 660, "shape": ` + "{core} \},",
+    )
+    lines = run_command("tube.json --out out.json").stdout.lines()
+    expect lines.filter(line => line.starts_with("Pocket")) == [
+      "Pocket 1: never fed, first liquid at 0.000 s",
+      "Pocket 2: cut off from the feeder at 6.125 s",
+      "Pockets: 2.",
+    ]
+    expect saved_results().pockets.map(pocket => "{pocket.cells} {pocket.was_fed}")
+      == ["[0] false", "[2] true"]
+  })
+}
+
+test "--out saves the cells as the last step left them" with scenarios {
+  with_tool(() => {
+    change_job(`"end": 100`, `"end": 10`)
+    expect run_command("tube.json --out out.json").exit_code == 0
+    saved = saved_results()
+    expect saved.ending == "end_time" and saved.casting_froze_last is none
+    expect saved.feeder_froze_last is some(spot) and spot.place.r.is_near(0.035, 1e-12)
+    expect saved.cells.map(cell => cell.role) == [:air, :air, :casting, :feeder]
+    [air, _, casting, feeder] = saved.cells else panic("expected four cells")
+    expect air.temperature is none and air.liquid_fraction is none
+    expect casting.temperature == 660.0 and casting.liquid_fraction == casting.enthalpy / 1e9
+    expect feeder.temperature == 660.0 + feeder.enthalpy / 2.5e6 and feeder.liquid_fraction == 0.0
+  })
+}
+
+test "the summary gives the largest errors of any accepted step" with scenarios {
+  with_tool(() => {
+    change_job("\{}", `{"max_iterations": 1, "residual": 10, "energy": 1}`)
+    change_job(`"end": 100`, `"end": 10`)
+    stdout = run_command("tube.json").stdout
+    expect stdout.contains("Largest residual: 2.29 K.\nLargest energy error: 0.00333 of")
+  })
+}
+
+test "a stop says so when the numbers overflow, and shows its last front once" with scenarios {
+  with_tool(() => {
+    change_job(`"ambient": 110`, `"ambient": 1e200`)
+    outcome = run_command("tube.json --out out.json")
+    expect outcome.exit_code == 1
+    expect outcome.stderr.contains("the residual overflowed and the energy error overflowed")
+    expect saved_results().fronts.size == 1 and saved_results().steps.is_empty()
+  })
+}
+
 test "a stopped run saves the same as one that ends at its last accepted step" with scenarios {
   with_tool(() => {
     change_job("\{}", `{"max_iterations": 1}`)

@@ -1,4 +1,5 @@
-import ./samples { drawn, finished }
+import ./job { Cooling, Job }
+import ./samples { drawn, finished, spray }
 
 test "the front is drawn on both sides of the axis" {
   var job = drawn(["CCFs"])
@@ -12,6 +13,20 @@ test "the history has the order of freezing on the left, and the pockets on the 
   lines = history_map(finished(job)).lines()
   expect lines[1].contains("|FFF") and lines.any(line => line.contains("999|@@@"))
   expect history_map(Simulation(job)).lines()[1].contains("~~~|FFF")
+}
+
+test "a digit is the tenth of the run in which its cell froze" {
+  // Heat leaves by the top, so the upper cells freeze in turn. The lowest starts solid.
+  var job = Job { ..drawn(["F", "C", ".", "c"]), cooling: Cooling { top: spray } }
+  for edit region in job.regions { region.temperature = min(region.temperature, 660.0) }
+  run = finished(job)
+  [_, none, some(last), some(first)] = run.frozen_at else panic("expected two times")
+  expect 0.4 < first / last < 0.5
+  rows = history_map(run)
+    .lines()
+    .filter(line => line.contains("|"))
+    .map(line => line.cut('|').0.last_bytes(1))
+  expect rows.chunks_by(mark => mark).map(same => same[0]).join("") == "49 0"
 }
 
 type FineCell = Int where 0 <= it < 10_000
