@@ -35,3 +35,10 @@ test "outer rings weigh more in a position" {
     == Extent { inner_radius: 1.0, outer_radius: 3.0, bottom: 1.0, top: 3.0 }
   expect unit_cells.extent([]) is none
 }
+
+test "a place and an extent are right when cells aren't square" {
+  tall_cells = Grid { ..unit_cells, height: 6.0 }
+  expect tall_cells.center(6) == Point { r: 2.5, z: 3.0 }
+  expect tall_cells.extent([5, 10])
+    == Extent { inner_radius: 1.0, outer_radius: 3.0, bottom: 2.0, top: 6.0 }
+}

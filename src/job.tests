@@ -22,3 +22,24 @@ test "a mistake is refused by name" {
   expect refusal(`"top": 0.08`, `"top": 0.05`).contains("bottom < top")
   expect refusal(`"end": 7200,`, "").contains("time.end")
 }
+
+test "a number outside its range is refused by name" {
+  expect refusal(`"emissivity": 0.8`, `"emissivity": ` + each("80", "-0.1"))
+    == `"cooling.top.emissivity": must be from 0 to 1`
+  expect refusal(`"heat_transfer": 5`, `"heat_transfer": -5`)
+    == `"cooling.bottom.heat_transfer": must be 0 or more`
+  expect refusal(`"residual": 1e-6`, `"max_iterations": 0`)
+    == `"tolerances.max_iterations": must be 1 or more`
+  expect refusal(`"time":`, `"liquid_cutoff": ` + each("1", "-0.1") + `, "time":`)
+    == `"liquid_cutoff": must be 0 or more, and below 1`
+}
+
+test "a field or a mold material that's given twice is refused" {
+  expect refusal("7400", `7400, "density": 7000`) == `"metal.density": appears twice`
+  expect refusal(`"sleeve": {`, `"sand": {`).contains("appears twice")
+}
+
+test "the default tolerances are those in README.md" {
+  expect Tolerances {}
+    == Tolerances { residual: 1e-6, energy: 1e-6, pocket_time: 0.001, max_iterations: 30 }
+}

@@ -27,4 +27,7 @@ test "a shape may touch the grid's edge, but not cross it" {
   expect Shape.cylinder(Cylinder { radius: 0.1, bottom: 0.0, top: 0.3 }).fits_in(grid)
   expect not Shape.cylinder(Cylinder { radius: 0.11, bottom: 0.0, top: 0.3 }).fits_in(grid)
   expect not Shape.polygon([(0.0, 0.0), (0.1, 0.0), (0.0, 0.31)]).fits_in(grid)
+  expect not Shape.cylinder(Cylinder { radius: 0.1, bottom: 0.0, top: 0.31 }).fits_in(grid)
+  expect not Shape.sphere(Sphere { radius: 0.11, center_height: 0.15 }).fits_in(grid)
+  expect not Shape.polygon([(0.0, 0.0), (0.11, 0.0), (0.0, 0.3)]).fits_in(grid)
 }

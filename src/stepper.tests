@@ -79,3 +79,20 @@ test "a huge max_step isn't tried first" {
   expect Stepper(Layout(job), job.time, job.tolerances).planned_seconds <= 1.0
   expect rejected_step(job) is none
 }
+
+test "the clock only goes forward, and no step changes a cell by more than twice the aim" {
+  job = Job { ..drawn(cup), metal: each(pure, alloy) }
+  layout = Layout(job)
+  var stepper = Stepper(layout, job.time, job.tolerances)
+  while stepper.time < 60.0 {
+    before = copy stepper
+    stepper.advance(layout, 60.0)
+    expect before.time < stepper.time <= min(60.0, before.time + 1.00001 * job.time.max_step)
+    for cell, filling in layout.materials {
+      material = filling else continue
+      (was, now) = (before.heat.enthalpy[cell], stepper.heat.enthalpy[cell])
+      expect material.temperature(now).is_near(material.temperature(was), 10.0)
+      expect material.liquid_fraction(now).is_near(material.liquid_fraction(was), 0.4)
+    }
+  }
+}
