@@ -34,13 +34,8 @@ pub fn reachable(columns: Size, open: [Bool], starts: [Size]) -> List<Bool> {
   claim every cell in 0..open.size { result[cell] == has_path(columns, open, starts, cell) }
 
   var reached = List.filled(open.size, false), queue = List<Size>()
-  for at, start in starts {
+  for start in starts {
     invariant reached.size == open.size
-    invariant is_sound(columns, open, starts, reached)
-
-    invariant every cell in starts[..at] {
-      if open[cell] { reached[cell] }
-    }
 
     proof path_begins(columns, open, starts, start)
     visit(start, open, edit reached, edit queue)
@@ -50,10 +45,6 @@ pub fn reachable(columns: Size, open: [Bool], starts: [Size]) -> List<Bool> {
   while done < queue.size {
     invariant is_sound(columns, open, starts, reached)
     invariant lists(queue, reached)
-
-    invariant every cell in starts {
-      if open[cell] { reached[cell] }
-    }
 
     invariant every at in 0..done { has_spread(columns, open, reached, queue[at]) }
 

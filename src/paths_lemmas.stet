@@ -61,6 +61,7 @@ proof fn no_path_escapes(columns: Int, open: [Bool], starts: [Size], reached: [B
     if has_path(columns, open, starts, cell) { reached[cell] }
   }
 
+  // A path begins at a reached cell, and each one has spread to the next.
   prove every route: Route {
     if is_path(columns, open, starts, route) { reached[route.cells[route.cells.size - 1]] }
   } by {

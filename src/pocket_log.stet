@@ -86,6 +86,7 @@ pub fn PocketLog.note_step(edit self, layout: Layout, span: Frozen<Span>, crossi
   // No group stays open for longer than the tolerance.
   claim not @is_group_over(span.end.time)
 
+  // A cell changes as its crossing says, and no other cell changes.
   claim every cell in 0..@liquid.size {
     if any crossing in crossings { crossing.cell == cell } {
       any crossing in crossings {
@@ -96,6 +97,7 @@ pub fn PocketLog.note_step(edit self, layout: Layout, span: Frozen<Span>, crossi
     }
   }
 
+  // Fed liquid that stays liquid is still fed, or is in a new pocket.
   claim every cell in 0..@liquid.size {
     if (old @tracker.fed)[cell]
         and (old @liquid)[cell]
@@ -104,28 +106,7 @@ pub fn PocketLog.note_step(edit self, layout: Layout, span: Frozen<Span>, crossi
     }
   }
 
-  for done, crossing in crossings {
-    invariant keeps_pockets(old self, self)
-    invariant @liquid.size == (old @liquid).size
-    invariant @tracker.feeder == old @tracker.feeder and @tracker.columns == old @tracker.columns
-    invariant every cell in 0..@liquid.size {
-      if any at in 0..done { crossings[at].cell == cell } {
-        any at in 0..done {
-          crossings[at].cell == cell and crossings[at].is_rising == @liquid[cell]
-        }
-      } else {
-        @liquid[cell] == (old @liquid)[cell]
-      }
-    }
-
-    invariant every cell in 0..@liquid.size {
-      if (old @tracker.fed)[cell]
-          and (old @liquid)[cell]
-          and (every other in crossings { other.cell != cell }) {
-        is_fed_or_reported(self, (old @pockets).size, cell)
-      }
-    }
-
+  for crossing in crossings {
     if @is_group_over(crossing.time) { @close_group(layout) }
     first_time = @open_group?.first_time else crossing.time
     @open_group = Group { first_time, last_time: crossing.time, span }

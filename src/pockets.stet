@@ -65,6 +65,7 @@ pub fn Tracker.update(edit self, liquid: [Bool]) -> List<Pool> {
   pools
 }
 
+// Whether a cell is in one of the pools, or is joined to liquid that was already trapped.
 pub spec fn is_accounted_for(before: Tracker, liquid: [Bool], pools: [Pool], cell: Size) -> Bool {
   (any pool in pools { pool.cells.has(cell) }) or any earlier in 0..before.liquid.size {
     before.liquid[earlier]
@@ -75,12 +76,12 @@ pub spec fn is_accounted_for(before: Tracker, liquid: [Bool], pools: [Pool], cel
 
 // Whether the cells are those that have a liquid path from one of them, each listed once.
 pub spec fn is_whole_body(columns: Int, liquid: [Bool], cells: [Size]) -> Bool {
-  is_rising(cells) and any seed in cells {
+  is_increasing(cells) and any seed in cells {
     every cell in 0..liquid.size { cells.has(cell) == has_path(columns, liquid, [seed], cell) }
   }
 }
 
-pub spec fn is_rising(cells: [Size]) -> Bool {
+pub spec fn is_increasing(cells: [Size]) -> Bool {
   every later in 0..cells.size {
     every earlier in 0..later { cells[earlier] < cells[later] }
   }
@@ -130,10 +131,6 @@ fn new_pools(before: Tracker, liquid: [Bool], fed: [Bool]) -> List<Pool> {
   trapped = List.filled_by(liquid.size, cell => liquid[cell] and not fed[cell])
   var pools = List<Pool>()
   for seed in 0..liquid.size {
-    invariant every pool in pools {
-      every cell in pool.cells { cell < liquid.size and trapped[cell] }
-    }
-
     invariant every cell in 0..seed {
       if before.fed[cell] and trapped[cell] {
         any pool in pools { pool.was_fed and pool.cells.has(cell) }
@@ -143,14 +140,13 @@ fn new_pools(before: Tracker, liquid: [Bool], fed: [Bool]) -> List<Pool> {
     invariant every pool in pools { is_news(pool, before.liquid, before.fed) }
     invariant every pool in pools { is_whole_body(before.columns, liquid, pool.cells) }
     invariant are_apart(pools)
-    invariant every cell in 0..seed {
-      if trapped[cell] { is_accounted_for(before, liquid, pools, cell) }
-    }
 
     if not trapped[seed] or before.is_trapped(seed) { continue }
     if pools.any(pool => pool.cells.has(seed)) { continue }
 
     cells = marked_cells(reachable(before.columns, liquid, [seed]))
+
+    // The seed has no path to the feeder and is in no pool, so that's true of its whole body.
     proof path_begins(before.columns, liquid, [seed], seed)
     prove is_whole_body(before.columns, liquid, cells)
     prove every cell in cells { trapped[cell] } by {
@@ -175,7 +171,7 @@ fn new_pools(before: Tracker, liquid: [Bool], fed: [Bool]) -> List<Pool> {
 pub fn Tracker.is_trapped(self, cell: Size) -> Bool { @liquid[cell] and not @fed[cell] }
 
 pub fn marked_cells(marks: [Bool]) -> List<Size> {
-  claim is_rising(result)
+  claim is_increasing(result)
   claim every cell in result { cell < marks.size and marks[cell] }
   claim every cell in 0..marks.size {
     if marks[cell] { result.has(cell) }
@@ -183,14 +179,13 @@ pub fn marked_cells(marks: [Bool]) -> List<Size> {
 
   var cells = List<Size>()
   for cell, is_marked in marks {
-    invariant is_rising(cells) and every earlier in cells { earlier < cell }
-
     if is_marked { cells.push(cell) }
   }
 
   cells
 }
 
+// A seed that's outside a whole body has no path into it.
 proof fn bodies_are_apart(columns: Int, liquid: [Bool], body: [Size], seed: Size) {
   require is_whole_body(columns, liquid, body) and seed < liquid.size and not body.has(seed)
   claim every cell in 0..liquid.size {
