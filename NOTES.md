@@ -9,6 +9,9 @@
   report gives the volume of their rings, and beside it the liquid that's left in them.
 - **When does the feeder stop feeding?** Here, any liquid cell of the feeder supplies the liquid that
   it's joined to, whatever its height, and even under a frozen top.
+- **How exact is "exactly when"?** Here it's to within `pocket_time`, 1 ms by default, or rounding
+  would break a wall that freezes evenly into false pockets. A pocket that lasts for less than that
+  may go unreported, so a casting that freezes in milliseconds needs a lower one.
 
 ## Rules that must always hold
 1. I'm told of a pocket at the moment that it loses its last liquid path to the feeder: never while
@@ -27,7 +30,7 @@
 - A pocket that regains its path by melting is reported again if it loses it again.
 - Cells that pass the cutoff within `pocket_time` of the first of them all do so when the last does,
   wherever steps and reports fall. Until that much time has gone by, a report shows them as they
-  were. A pocket that forms and is gone again within such a group isn't reported.
+  were.
 - When a run ends or stops, the cells that have passed the cutoff count at once, so its last front
   and its pockets agree with its final cells. A stop at a report time may then show that row again.
 - A cell belongs to a shape if its center is in it. A region is refused if it reaches outside the

@@ -60,18 +60,34 @@ and the feeder's level doesn't fall.
 
 ## What's proved and what's tested
 Proved, for every input:
-- Given which cells are liquid, a cell counts as fed exactly when it has a liquid path to the feeder.
-- At each check of the paths, all liquid that has just lost its last path is put in a new pocket, and
-  no solid or fed cell is. A pocket that only shrinks, splits or grows doesn't count as a new one.
-- Each pocket is one whole body of liquid, and no check reports a cell twice. Liquid that appears with
-  no path is reported too, unless it's joined to liquid that was already trapped.
-- A rejected step changes no cell, and adds no step, pocket or freezing time.
+- After each step, a cell counts as liquid exactly when it's metal and its enthalpy is above the
+  cutoff's. Working out that enthalpy from the metal's properties is only tested.
+- At each check of the paths, a cell counts as fed exactly when it has a liquid path to the feeder.
+  All liquid that has just lost its last path is put in a new pocket, and no solid or fed cell is.
+  So is liquid that appears with no path, unless it's joined to some that was already trapped.
+- Each pocket is one whole body of liquid, and no check reports a cell twice. A pocket that only
+  shrinks, splits or grows doesn't count as a new one.
+- The run's pockets are just those that the checks found, in order. However a run ends, the paths
+  are checked for its final cells. The moments of the other checks are only tested.
+- A rejected step changes no cell, and adds no step, pocket or freezing time. A run stops at the
+  first one and only then, and that step was really tried and out of tolerance. That it couldn't have
+  been shortened is only tested.
+- The place that's named as the last to freeze has the latest freezing time in the casting or the
+  feeder, and is named only once all of that part is solid. The times themselves are only tested.
 
-Checked at every step: its residual and the total energy error. It's proved that no step is recorded
-with either above its tolerance. Measuring them is only tested.
+Checked at every step: its residual and the total energy error. It's proved that a step is kept only
+if both are within tolerance, when they're worked out from the enthalpies before and after it. That
+proof uses the program's own temperatures, volumes, heat flows and sum of the energy, which are only
+tested.
 
 Only tested:
-- The heat flow, against heat balances and three exact solutions: a flat front (within 0.5%), a round
-  front and a cooling cylinder (1%). Also that steps do converge.
-- Which cells are liquid, when the paths are checked, and a pocket's time, place and volume.
-- Reading the job, and all that's printed or saved, including the reason for a stop.
+- The heat flow, against heat balances and seven exact solutions. For bare metal, they're a flat
+  front (within 0.5%), a round front and a cooling cylinder (1%). In a mold (1%), they're a pure metal
+  and an alloy on iron, and through a contact resistance, an alloy on sand and a round front. The
+  alloy in them conducts as well liquid as solid.
+- Each accepted step's residual and energy error, against a separate model on generated molds. Also
+  that steps do converge, how long they are, and when a run may end early.
+- A pocket's time, place and volume, and the grouping by `pocket_time`, by hand and against a separate
+  model of whole runs on generated molds.
+- Reading the job and drawing it on the grid, and all that's printed or saved, including the reason
+  for a stop.
