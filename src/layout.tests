@@ -1,13 +1,14 @@
+import ./grid { Grid }
 import ./job { Region }
 import ./samples { drawn, sand, spray }
-import ./shapes { Cylinder }
+import ./shapes { Corners, Cylinder, Shape }
+
+fn region_of(material: Str, shape: Shape) -> Region {
+  Region { material, temperature: 20.0, shape }
+}
 
 fn block(material: Str, radius: F64) -> Region {
-  Region {
-    material,
-    temperature: 20.0,
-    shape: :cylinder(Cylinder { radius, bottom: 0.0, top: 0.01 }),
-  }
+  region_of(material, :cylinder(Cylinder { radius, bottom: 0.0, top: 0.01 }))
 }
 
 fn refusal(job: Job) -> Text {
@@ -47,4 +48,21 @@ test "a job needs a casting and a feeder, whose names are reserved" {
   expect refusal(drawn(["Fs"])) == `"regions": needs one whose material is "casting"`
   expect refusal(Job { ..drawn(["CF"]), mold_materials: Map.of_pairs([("feeder", sand)]) })
     == `a mold material can't be named "feeder"`
+}
+
+test "a cone that's drawn against the slope of its mold leaves no gap" {
+  cone: Corners = [(0.0, 0.0), (0.1, 0.1), (0.0, 0.1)]
+  mold: Corners = [(0.0, 0.0), (0.1, 0.0), (0.1, 0.1)]
+  feeder = Cylinder { radius: 0.1, bottom: 0.1, top: 0.12 }
+  job = Job {
+    ..drawn(["CF"]),
+    grid: Grid { radius: 0.1, height: 0.12, columns: 50, rows: 60 },
+    regions: [
+      region_of("sand", :polygon(mold)),
+      region_of("casting", :polygon(cone)),
+      region_of("feeder", :cylinder(feeder)),
+    ],
+  }
+
+  expect Layout(job).materials.count(material => material is none) == 0
 }
