@@ -1,7 +1,7 @@
 import ./grid { Grid }
 import ./job { Region }
 import ./samples { drawn, sand, spray }
-import ./shapes { Corners, Cylinder, Shape }
+import ./shapes { Corners, Cylinder, Shape, Sphere }
 
 fn region_of(material: Str, shape: Shape) -> Region {
   Region { material, temperature: 20.0, shape }
@@ -65,4 +65,63 @@ test "a cone that's drawn against the slope of its mold leaves no gap" {
   }
 
   expect Layout(job).materials.count(material => material is none) == 0
+}
+
+// The next two tests draw on 12 by 12 cells, with corners on the cells' centers and faces, so that
+// many centers lie on an edge.
+type HalfCells = Int where 0 <= it <= 24
+type Microns = Int where 1 <= it <= 50_000
+
+fn lattice_length(half_cells: Int, cell: Microns) -> F64 { F64(half_cells * cell) / 2e6 }
+
+fn lattice_polygon(corners: [(Int, Int)], cell: Microns) -> Shape {
+  :polygon(corners.map(((r, z)) => (lattice_length(r, cell), lattice_length(z, cell))))
+}
+
+// Marks the cells that a shape gets, which are none if it's refused.
+fn lattice_cells(shape: Shape, cell: Microns) -> List<Bool> {
+  (side, height) = (lattice_length(24, cell), lattice_length(26, cell))
+  feeder = Cylinder { radius: side, bottom: side, top: height }
+  job = Job {
+    ..drawn(["CF"]),
+    grid: Grid { radius: side, height, columns: 12, rows: 13 },
+    regions: [region_of("casting", shape), region_of("feeder", :cylinder(feeder))],
+  }
+
+  layout = Layout(job) catch _ { return List.filled(144, false) }
+  layout.roles[..144].map(role => role is :casting)
+}
+
+test "however a square is cut in two, each cell is in just one part" (
+  bottom: HalfCells,
+  top: HalfCells,
+  cell: Microns,
+) {
+  inner = lattice_cells(lattice_polygon([(0, 0), (bottom, 0), (top, 24), (0, 24)], cell), cell)
+  outer = lattice_cells(lattice_polygon([(bottom, 0), (24, 0), (24, 24), (top, 24)], cell), cell)
+  expect outer == inner.map(is_inside => not is_inside)
+}
+
+fn lattice_shapes(lengths: [HalfCells; 6], cell: Microns) -> List<Shape> {
+  [a, b, c, d, e, f] = lengths
+  tube = Cylinder {
+    inner_radius: lattice_length(a / 2, cell),
+    radius: lattice_length(13 + b / 3, cell),
+    bottom: lattice_length(c / 2, cell),
+    top: lattice_length(13 + d / 3, cell),
+  }
+
+  ball = Sphere {
+    radius: lattice_length(1 + e / 3, cell),
+    center_height: lattice_length(10 + f / 6, cell),
+  }
+
+  [lattice_polygon([(a, b), (c, d), (e, f)], cell), :cylinder(tube), :sphere(ball)]
+}
+
+test "a drawing gets the same cells at any scale" (lengths: [HalfCells; 6], cell: Microns) {
+  // Cells of 1/64 m have no rounding.
+  exact: Microns = 15_625
+  expect lattice_shapes(lengths, cell).map(shape => lattice_cells(shape, cell))
+    == lattice_shapes(lengths, exact).map(shape => lattice_cells(shape, exact))
 }
