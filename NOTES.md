@@ -33,8 +33,10 @@
   were.
 - When a run ends or stops, the cells that have passed the cutoff count at once, so its last front
   and its pockets agree with its final cells. A stop at a report time may then show that row again.
-- A cell belongs to a shape if its center is in it. A region is refused if it reaches outside the
-  grid or is left with no cell, and so is a job with no casting or no feeder.
+- A cell belongs to a shape if its center is in it. A center that's on an edge counts as a hair
+  farther out and higher, so shapes that share an edge leave no gap.
+- A region is refused if it reaches outside the grid or is left with no cell, and so is a job with
+  no casting or no feeder.
 - The grid's top, side and bottom are open to the air. Empty space that's sealed off from them
   carries no heat.
 - An alloy's liquid fraction falls evenly from its liquidus to its solidus. A pure metal that starts

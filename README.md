@@ -10,12 +10,12 @@ freezes last, and each pocket of liquid that's cut off from the feeder.
 The ball freezes toward its feeder. The wheel's thin web freezes first, and cuts off its rim:
 
          time s     solid %     fed cm3 trapped cm3   liquid lies within
-           0.00         0.0      3375.1         0.0   r 0.0 to 150.0, z 40.0 to 190.0 mm
-         120.00        49.4      2352.6         0.0   r 0.0 to 147.5, z 45.0 to 190.0 mm
-    Pocket 1: cut off from the feeder at 129.313 s
+           0.00         0.0      3374.0         0.0   r 0.0 to 150.0, z 40.0 to 190.0 mm
+         120.00        49.4      2349.1         0.0   r 0.0 to 147.5, z 45.0 to 190.0 mm
+    Pocket 1: cut off from the feeder at 129.310 s
       place   r 121.6, z 70.0 mm, within r 70.0 to 147.5, z 47.5 to 92.5 mm
       volume  1413.6 cm3, of which 875.0 cm3 is liquid
-         240.00        75.5       671.8       571.4   r 0.0 to 135.0, z 57.5 to 190.0 mm
+         240.00        75.5       670.5       571.4   r 0.0 to 135.0, z 57.5 to 190.0 mm
 
 A pocket's place is its mean radius and height, and its volume is that of its cells' rings around
 the axis. A run ends with a drawing of the order of freezing. `--maps` also draws the front at each

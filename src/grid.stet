@@ -25,6 +25,14 @@ pub fn Grid.center(self, cell: Size) -> Point {
   }
 }
 
+// The point that decides which shapes a cell is in. Round numbers often put a center exactly on an
+// edge, where rounding could leave it out of the shapes on both sides. So this is a hair away from
+// the center, at a slope that no edge is likely to have.
+pub fn Grid.probe(self, cell: Size) -> Point {
+  center = @center(cell)
+  Point { r: center.r + 1e-6 * @cell_width(), z: center.z + 1e-6 / pi * @cell_height() }
+}
+
 pub type Face = inner | outer | bottom | top
 
 // Returns the cell on the other side of a face, or none at the axis and the grid's edges.

@@ -84,8 +84,7 @@ fn Layout.fill_region(edit self, job: Job, index: Size) {
     fail invalid_region(index, "its heat content is too large or too small to compute with")
   }
 
-  cells =
-    @cells_where(cell => @roles[cell] is :cavity and region.shape.contains(@grid.center(cell)))
+  cells = @cells_where(cell => @roles[cell] is :cavity and region.shape.contains(@grid.probe(cell)))
   if cells.is_empty() {
     fail invalid_region(index, "has no cell, as the grid is too coarse or later regions cover it")
   }
