@@ -1,9 +1,10 @@
 // Compares whole runs with problems that have exact answers.
+import ./front { last_to_freeze }
 import ./grid { Grid }
 import ./job { Cooling, Job, Region, Surface, Timing }
 import ./materials { Metal, MoldMaterial, Phase }
 import ./samples { alloy, finished, iron, pure, sand }
-import ./shapes { Cylinder }
+import ./shapes { Cylinder, Shape, Sphere }
 import ./simulation { Simulation }
 
 // A bare cylinder of metal that fills the grid, with its upper half as the feeder.
@@ -196,4 +197,42 @@ test "a round front in a cooled mold is within 1% of the exact time, through a c
       * (outside * frozen / 2.0 + (frozen + 2.0 * share * share * share.ln()) / 800.0)
     expect run.frozen_at[column] is some(seconds) and (seconds / exact).is_near(1.0, 0.01)
   }
+}
+
+// A body at its melting point, with a feeder inside it, on cells of 2.5 mm.
+fn body(shape: Shape, cooling: Cooling) -> Job {
+  core = Cylinder { radius: 0.005, bottom: 0.055, top: 0.065 }
+  Job {
+    grid: Grid { radius: 0.06, height: 0.12, columns: 24, rows: 48 },
+    metal: pure,
+    regions: [
+      Region { material: "casting", temperature: 660.0, shape },
+      Region { material: "feeder", temperature: 660.0, shape: :cylinder(core) },
+    ],
+    cooling,
+    time: Timing { end: 1000.0, report_every: 1000.0, max_step: 5.0 },
+  }
+}
+
+// With no heat stored but the latent heat, the skin and its surface are two resistances in series.
+test "a ball freezes within 1% of the exact time, in the air or through a contact resistance" {
+  air = Surface { ambient: 20.0, heat_transfer: 50.0 }
+  ball = Sphere { radius: 0.05, center_height: 0.06 }
+  var job = body(:sphere(ball), Cooling { top: air, side: air, bottom: air })
+  job.metal.solid.specific_heat = 1.0
+  is_in_mold = each(false, true)
+  if is_in_mold {
+    block = Cylinder { radius: 0.06, bottom: 0.0, top: 0.12 }
+    job.regions.insert(0, Region { material: "sink", temperature: 20.0, shape: :cylinder(block) })
+    job.mold_materials["sink"] = MoldMaterial {
+      density: 1e9,
+      specific_heat: 1e3,
+      conductivity: 1e5,
+      contact_resistance: 0.02,
+    }
+  }
+
+  exact = 1e9 / 640.0 * (0.05 / (3.0 * 50.0) + 0.05 * 0.05 / (6.0 * 200.0))
+  seconds = last_to_freeze(finished(job), :feeder)?.time else panic("it didn't freeze")
+  expect (seconds / exact).is_near(1.0, 0.01)
 }
