@@ -1,7 +1,10 @@
-import math { pi }
+import math { dot, pi }
+import ./grid { Grid }
 import ./job { Cooling, Job }
+import ./layout { Role }
 import ./materials { MoldMaterial }
-import ./samples { drawn, sand }
+import ./samples { drawn, iron, region_of, sand }
+import ./shapes { Cylinder, Shape, Sphere }
 
 fn network_of(job: Job) -> Network {
   layout = Layout(job)
@@ -30,4 +33,58 @@ test "a face radiates by the fourth power of its own temperature" {
   flux = network.surface_loss([700.0, 700.0]) / (1e-4 * pi)
   skin = 973.15 - flux * 0.005 / 100.0
   expect flux.is_near(0.5 * 5.670374e-8 * (skin.powi(4) - (sky.ambient + 273.15).powi(4)), 0.1)
+}
+
+type Millimeters = Int where 25 <= it <= 60
+type Body = ball(Millimeters) | cone(Millimeters, Millimeters) | ring(Millimeters, Millimeters)
+
+// Each of these stands clear of the grid's edges. The cone is on its point, and the ring's section
+// is a diamond.
+fn Body.shape(self) -> Shape {
+  match self {
+    :ball(radius) => :sphere(Sphere { radius: meters(radius), center_height: 0.062 })
+    :cone(radius, height) => {
+      top = meters(2 + height)
+      :polygon([(0.0, 0.002), (meters(radius), top), (0.0, top)])
+    }
+    :ring(width, height) => {
+      (dr, dz) = (meters(width) / 2.0, meters(height) / 2.0)
+      :polygon([(0.031 - dr, 0.04), (0.031, 0.04 + dz), (0.031 + dr, 0.04), (0.031, 0.04 - dz)])
+    }
+  }
+}
+
+fn Body.area(self) -> F64 {
+  match self {
+    :ball(radius) => 4.0 * pi * meters(radius) * meters(radius)
+    :cone(radius, height) =>
+      pi * meters(radius) * (meters(radius) + meters(radius).hypot(meters(height)))
+    :ring(width, height) => 2.0 * pi * 0.031 * 2.0 * meters(width).hypot(meters(height))
+  }
+}
+
+fn meters(millimeters: Int) -> F64 { F64(millimeters) / 1000.0 }
+
+table Setting | body: Str | role: Role | around: Str? {
+  in_air      | "casting" | :casting   | none
+  in_mold     | "casting" | :casting   | "iron"
+  as_core     | "iron"    | :mold      | "casting"
+}
+
+// The surface passes 1 W/m²K, and all else conducts so well that it doesn't count.
+test "heat leaves any body through its true area, to within 2%" (body: Body, setting: Setting) {
+  air = Surface { ambient: 0.0, heat_transfer: 1.0 }
+  var job = Job { ..drawn(["CF"]), cooling: Cooling { top: air, side: air, bottom: air } }
+  job.grid = Grid { radius: 0.064, height: 0.124, columns: 128, rows: 248 }
+  job.mold_materials["iron"] = MoldMaterial { ..iron, contact_resistance: 1.0 }
+  corner = Cylinder { inner_radius: 0.063, radius: 0.064, bottom: 0.0, top: 0.001 }
+  job.regions = [region_of(setting.body, body.shape()), region_of("feeder", :cylinder(corner))]
+  if setting.around is some(material) {
+    block = Cylinder { radius: 0.064, bottom: 0.0, top: 0.124 }
+    job.regions.insert(0, region_of(material, :cylinder(block)))
+  }
+
+  temperatures = Layout(job).roles.map(role => if role == setting.role { 1.0 } else { 0.0 })
+  watts = -dot(network_of(job).inflows(temperatures), temperatures)
+  expect (watts / body.area()).is_near(1.0, 0.02)
 }

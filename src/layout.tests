@@ -1,11 +1,7 @@
 import ./grid { Grid }
 import ./job { Region }
-import ./samples { drawn, sand, spray }
+import ./samples { drawn, region_of, sand, spray }
 import ./shapes { Corners, Cylinder, Shape, Sphere }
-
-fn region_of(material: Str, shape: Shape) -> Region {
-  Region { material, temperature: 20.0, shape }
-}
 
 fn block(material: Str, radius: F64) -> Region {
   region_of(material, :cylinder(Cylinder { radius, bottom: 0.0, top: 0.01 }))

@@ -2,7 +2,7 @@
 import ./grid { Grid }
 import ./job { Cooling, Job, Region, Surface, Timing }
 import ./materials { Metal, MoldMaterial, Phase }
-import ./shapes { Cylinder }
+import ./shapes { Cylinder, Shape }
 import ./simulation { Simulation }
 
 pub const pure = Metal {
@@ -56,6 +56,10 @@ pub fn drawn(rows: [Str]) -> Job {
     cooling: Cooling { top: spray, side: spray, bottom: spray },
     time: Timing { end: 10_000.0, report_every: 10.0 },
   }
+}
+
+pub fn region_of(material: Str, shape: Shape) -> Region {
+  Region { material, temperature: 20.0, shape }
 }
 
 fn cm(count: Int) -> F64 { F64(count) / 100.0 }
