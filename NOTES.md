@@ -39,6 +39,8 @@
   no casting or no feeder.
 - The grid's top, side and bottom are open to the air. Empty space that's sealed off from them
   carries no heat.
+- A sloping surface is cooled, or meets the mold, over its true area. It's cooled partly as a side
+  and partly as a top or a bottom, by the squared cosines of its angles with them.
 - An alloy's liquid fraction falls evenly from its liquidus to its solidus. A pure metal that starts
   exactly at its melting point is liquid.
 - "Froze last", the order of freezing and "solid %" go by the liquid fraction itself, down to 0. The

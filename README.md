@@ -11,11 +11,11 @@ The ball freezes toward its feeder. The wheel's thin web freezes first, and cuts
 
          time s     solid %     fed cm3 trapped cm3   liquid lies within
            0.00         0.0      3374.0         0.0   r 0.0 to 150.0, z 40.0 to 190.0 mm
-         120.00        49.4      2349.1         0.0   r 0.0 to 147.5, z 45.0 to 190.0 mm
-    Pocket 1: cut off from the feeder at 129.310 s
+         120.00        49.4      2350.0         0.0   r 0.0 to 147.5, z 45.0 to 190.0 mm
+    Pocket 1: cut off from the feeder at 129.301 s
       place   r 121.6, z 70.0 mm, within r 70.0 to 147.5, z 47.5 to 92.5 mm
       volume  1413.6 cm3, of which 875.0 cm3 is liquid
-         240.00        75.5       670.5       571.4   r 0.0 to 135.0, z 57.5 to 190.0 mm
+         240.00        75.5       669.1       571.4   r 0.0 to 135.0, z 57.5 to 190.0 mm
 
 A pocket's place is its mean radius and height, and its volume is that of its cells' rings around
 the axis. A run ends with a drawing of the order of freezing. `--maps` also draws the front at each
@@ -81,10 +81,11 @@ proof uses the program's own temperatures, volumes, heat flows and sum of the en
 tested.
 
 Only tested:
-- The heat flow, against heat balances and seven exact solutions. For bare metal, they're a flat
-  front (within 0.5%), a round front and a cooling cylinder (1%). In a mold (1%), they're a pure metal
-  and an alloy on iron, and through a contact resistance, an alloy on sand and a round front. The
-  alloy in them conducts as well liquid as solid.
+- The heat flow, against heat balances and exact solutions. For bare metal, they're a flat front
+  (within 0.5%), a round front, a ball and a cooling cylinder (1%). In a mold (1%), they're a pure
+  metal and an alloy on iron, and through a contact resistance, an alloy on sand, a round front and a
+  ball. The alloy in them conducts as well liquid as solid.
+- The area that heat leaves through, against that of generated balls, cones and rings (2%).
 - Each accepted step's residual and energy error, against a separate model on generated molds. Also
   that steps do converge, how long they are, and when a run may end early.
 - A pocket's time, place and volume, and the grouping by `pocket_time`, by hand and against a separate

@@ -2,7 +2,6 @@
 import ./grid { Face }
 import ./job { Surface }
 import ./layout { CooledFace, Layout }
-import ./materials { Material }
 import ./quantities { absolute_zero }
 
 const stefan_boltzmann = 5.670374419e-8
@@ -67,25 +66,27 @@ fn conductance(layout: Layout, enthalpy: [F64], cell: Size, face: Face) -> F64 {
   distance = layout.grid.distance_to(face)
   near_half = distance / near.conductivity(enthalpy[cell], far.temperature(enthalpy[other]))
   far_half = distance / far.conductivity(enthalpy[other], near.temperature(enthalpy[cell]))
-  layout.grid.area(cell, face) / (near_half + contact_resistance(near, far) + far_half)
-}
-
-fn contact_resistance(near: Material, far: Material) -> F64 {
-  match (near, far) {
-    (:metal(_), :mold(mold)) | (:mold(mold), :metal(_)) => mold.contact_resistance
+  contact = match (near, far) {
+    (:metal(_), :mold(mold)) | (:mold(mold), :metal(_)) =>
+      mold.contact_resistance / layout.contact_shares[(cell, face)]
     else => 0.0
   }
+
+  layout.grid.area(cell, face) / (near_half + contact + far_half)
 }
 
 fn outlet(layout: Layout, enthalpy: F64, cooled: CooledFace) -> Outlet {
   material = layout.materials[cooled.cell] else panic("only a filled cell is cooled")
   conductivity = material.conductivity(enthalpy, cooled.surface.ambient)
-  resistance = layout.grid.distance_to(cooled.face) / conductivity
+  area = cooled.share * layout.grid.area(cooled.cell, cooled.face)
+
+  // This is for a square meter of the surface, which the whole of the face conducts to.
+  resistance = cooled.share * layout.grid.distance_to(cooled.face) / conductivity
   skin = skin_temperature(cooled.surface, material.temperature(enthalpy), resistance)
   film = film_coefficient(cooled.surface, skin)
   Outlet {
     cell: cooled.cell,
-    conductance: layout.grid.area(cooled.cell, cooled.face) * film / (1.0 + film * resistance),
+    conductance: area * film / (1.0 + film * resistance),
     ambient: cooled.surface.ambient,
   }
 }

@@ -75,7 +75,7 @@ table Setting | body: Str | role: Role | around: Str? {
 test "heat leaves any body through its true area, to within 2%" (body: Body, setting: Setting) {
   air = Surface { ambient: 0.0, heat_transfer: 1.0 }
   var job = Job { ..drawn(["CF"]), cooling: Cooling { top: air, side: air, bottom: air } }
-  job.grid = Grid { radius: 0.064, height: 0.124, columns: 128, rows: 248 }
+  job.grid = Grid { radius: 0.064, height: 0.124, columns: 256, rows: 496 }
   job.mold_materials["iron"] = MoldMaterial { ..iron, contact_resistance: 1.0 }
   corner = Cylinder { inner_radius: 0.063, radius: 0.064, bottom: 0.0, top: 0.001 }
   job.regions = [region_of(setting.body, body.shape()), region_of("feeder", :cylinder(corner))]
@@ -84,7 +84,8 @@ test "heat leaves any body through its true area, to within 2%" (body: Body, set
     job.regions.insert(0, region_of(material, :cylinder(block)))
   }
 
-  temperatures = Layout(job).roles.map(role => if role == setting.role { 1.0 } else { 0.0 })
-  watts = -dot(network_of(job).inflows(temperatures), temperatures)
+  layout = Layout(job)
+  temperatures = layout.roles.map(role => if role == setting.role { 1.0 } else { 0.0 })
+  watts = -dot(Network(layout, layout.start_enthalpy).inflows(temperatures), temperatures)
   expect (watts / body.area()).is_near(1.0, 0.02)
 }

@@ -1,6 +1,6 @@
 // Draws a job's regions on its grid.
 import ./grid { Face, Grid }
-import ./job { Cooling, InvalidJob, Job, Surface }
+import ./job { InvalidJob, Job, Surface }
 import ./materials { Material, Metal }
 import ./paths { reachable }
 
@@ -13,14 +13,19 @@ pub table Role | is_metal: Bool {
   feeder       | true
 }
 
-pub data CooledFace { cell: Size, face: Face, surface: Surface }
+// `share` is how much of the face's area counts, which is less than all of it on a slope.
+pub data CooledFace { cell: Size, face: Face, share: F64, surface: Surface }
 
-// The first three lists have an item for each cell.
+// The first four lists have an item for each cell.
 pub data Layout {
   roles: List<Role>,
+  region_indexes: List<Size?>,
   materials: List<Material?>,
   start_enthalpy: List<F64>,
   cooled_faces: List<CooledFace>,
+
+  // The same share, for each outer or top face that has metal on one side and mold on the other.
+  contact_shares: Map<(Size, Face), F64>,
   grid: Grid,
   metal: Metal,
 }
@@ -37,9 +42,11 @@ pub fn Layout.new(job: Job) -> Layout {
   count = job.grid.cell_count()
   var layout = Layout {
     roles: List.filled(count, Role.cavity),
+    region_indexes: List<Size?>.filled(count, none),
     materials: List<Material?>.filled(count, none),
     start_enthalpy: List.filled(count, 0.0),
     cooled_faces: [],
+    contact_shares: Map(),
     grid: job.grid,
     metal: job.metal,
   }
@@ -53,7 +60,8 @@ pub fn Layout.new(job: Job) -> Layout {
   }
 
   layout.let_air_in()
-  layout.cool_exposed_faces(job.cooling)
+  layout.cool_exposed_faces(job)
+  layout.find_contacts(job)
   layout
 }
 
@@ -91,6 +99,7 @@ fn Layout.fill_region(edit self, job: Job, index: Size) {
 
   for cell in cells {
     @roles[cell] = role
+    @region_indexes[cell] = index
     @materials[cell] = material
     @start_enthalpy[cell] = enthalpy
   }
@@ -121,18 +130,38 @@ fn Layout.is_exposed(self, cell: Size, face: Face) -> Bool {
   @roles[other] is :air
 }
 
-fn Layout.cool_exposed_faces(edit self, cooling: Cooling) {
+fn Layout.cool_exposed_faces(edit self, job: Job) {
   for cell in @cells_where(each => @materials[each] is not none) {
     for face in Face.all {
       cooled_by = match face {
-        :inner | :outer => cooling.side
-        :bottom => cooling.bottom
-        :top => cooling.top
+        :inner | :outer => job.cooling.side
+        :bottom => job.cooling.bottom
+        :top => job.cooling.top
       }
 
       if cooled_by is some(surface) and @is_exposed(cell, face) {
-        @cooled_faces.push(CooledFace { cell, face, surface })
+        share = @surface_share(job, cell, face)
+        @cooled_faces.push(CooledFace { cell, face, share, surface })
       }
     }
   }
+}
+
+fn Layout.find_contacts(edit self, job: Job) {
+  for cell in 0..@roles.size {
+    for face in [Face.outer, Face.top] {
+      other = @grid.neighbor(cell, face) else continue
+      (near, far) = (@roles[cell], @roles[other])
+      if (near.is_metal and far is :mold) or (near is :mold and far.is_metal) {
+        @contact_shares[(cell, face)] = @surface_share(job, cell, face)
+      }
+    }
+  }
+}
+
+// The surface between two regions is that of the later one, which covers the other.
+fn Layout.surface_share(self, job: Job, cell: Size, face: Face) -> F64 {
+  own = @region_indexes[cell] else panic("only a filled cell has a surface")
+  beyond = if @grid.neighbor(cell, face) is some(other) { @region_indexes[other] } else { none }
+  job.regions[max(own, beyond else own)].shape.surface_share(@grid, cell, face)
 }

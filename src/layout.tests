@@ -1,5 +1,5 @@
 import ./grid { Grid }
-import ./job { Region }
+import ./job { Cooling, Region }
 import ./samples { drawn, region_of, sand, spray }
 import ./shapes { Corners, Cylinder, Shape, Sphere }
 
@@ -29,6 +29,27 @@ test "faces are cooled where they meet open air, but not at the axis or in a sea
   expect layout.roles[2] == :cavity and layout.roles[6] == :air
   expect layout.cooled_faces.map(cooled => "{cooled.cell} {cooled.face.name}")
     == ["1 outer", "3 outer", "4 top", "5 outer", "7 inner", "7 outer", "7 top"]
+}
+
+test "a face on a slope counts for the cosine of its angle with the later region's surface" {
+  slope: Corners = [(0.0, 0.0), (0.03, 0.0), (0.0, 0.04)]
+  var job = drawn(["..F", "...", "...", "..."])
+  job.regions.push(region_of("casting", :polygon(slope)))
+  for cooled in Layout(job).cooled_faces.filter(each => each.cell != 11) {
+    expect cooled.share.is_near(
+      match cooled.face {
+        :outer => 0.8
+        :top => 0.6
+        else => 1.0
+      },
+      1e-12,
+    )
+  }
+
+  // A block that covers the slope's upper part meets it on the level.
+  block_above = Cylinder { radius: 0.02, bottom: 0.01, top: 0.04 }
+  job.regions.push(region_of("sand", :cylinder(block_above)))
+  expect Layout(job).contact_shares[(1, Face.top)] == 1.0
 }
 
 test "a region that can't be simulated as written is refused" {

@@ -1,5 +1,5 @@
 // Solids of revolution, each described by its section in the plane of radius and height.
-import ./grid { Grid, Point }
+import ./grid { Face, Grid, Point }
 import ./quantities { NonNegative, Positive }
 
 pub type Shape = cylinder(Cylinder) | sphere(Sphere) | polygon(Corners)
@@ -28,13 +28,55 @@ pub fn Shape.contains(self, point: Point) -> Bool {
 // Counts the edges that a ray crosses on its way outward from the point.
 fn edges_outside(corners: Corners, point: Point) -> Int {
   var count = 0
-  for index, (r0, z0) in corners {
-    (r1, z1) = corners[(index + 1) % corners.size]
-    spans_height = (z0 <= point.z) != (z1 <= point.z)
-    if spans_height and point.r < r0 + (r1 - r0) * (point.z - z0) / (z1 - z0) { count += 1 }
+  for index in 0..corners.size {
+    if edge_at(corners, index).radius_at(point.z) is some(r) and point.r < r { count += 1 }
   }
 
   count
+}
+
+data Edge { start: Point, end: Point }
+
+fn edge_at(corners: Corners, index: Size) -> Edge {
+  ((r0, z0), (r1, z1)) = (corners[index], corners[(index + 1) % corners.size])
+  Edge { start: Point { r: r0, z: z0 }, end: Point { r: r1, z: z1 } }
+}
+
+// This is none if the edge doesn't span that height.
+fn Edge.radius_at(self, z: F64) -> F64? {
+  if (@start.z <= z) == (@end.z <= z) { return none }
+  @start.r + (@end.r - @start.r) * ((z - @start.z) / (@end.z - @start.z))
+}
+
+// A sloping surface is drawn as a staircase of faces, which has too much area however fine the grid
+// is. So each face counts for only a share of its area, the cosine of its angle with the surface,
+// and those shares add up to the true area. The face has to have the shape on just one side.
+pub fn Shape.surface_share(self, grid: Grid, cell: Size, face: Face) -> F64 {
+  Point { r, z } = grid.probe(cell)
+  is_upright = face is :inner | :outer
+  match self {
+    :cylinder(_) => 1.0
+    :sphere(sphere) => {
+      sine = (if is_upright { z - sphere.center_height } else { r }) / sphere.radius
+      (1.0 - sine * sine).sqrt()
+    }
+    :polygon(corners) => {
+      to_face = if face is :outer | :top { grid.distance_to(face) } else { -grid.distance_to(face) }
+      if is_upright { return uprightness(corners, Point { r: r + to_face, z }) }
+
+      // A level face is an upright one, once radius and height have changed places.
+      uprightness(corners.map(corner => (corner.1, corner.0)), Point { r: z + to_face, z: r })
+    }
+  }
+}
+
+// The cosine of the angle between the axis and the nearest edge that's level with the point.
+fn uprightness(corners: Corners, point: Point) -> F64 {
+  edges = List.filled_by(corners.size, index => edge_at(corners, index))
+  cuts = edges.filter_map(edge => edge.radius_at(point.z).map(r => (edge, (r - point.r).abs())))
+  (nearest, _) = cuts.min_by(cut => cut.1) else panic("a line through a polygon meets an edge")
+  (width, height) = (nearest.end.r - nearest.start.r, nearest.end.z - nearest.start.z)
+  height.abs() / width.hypot(height)
 }
 
 pub fn Shape.fits_in(self, grid: Grid) -> Bool {
