@@ -142,3 +142,15 @@ test "a drawing gets the same cells at any scale" (lengths: [HalfCells; 6], cell
   expect lattice_shapes(lengths, cell).map(shape => lattice_cells(shape, cell))
     == lattice_shapes(lengths, exact).map(shape => lattice_cells(shape, exact))
 }
+
+test "a polygon with two corners in the wrong order is refused" {
+  bow_tie: Corners = [(0.0, 0.0), (0.08, 0.0), (0.0, 0.1), (0.08, 0.1)]
+  feeder = Cylinder { radius: 0.1, bottom: 0.1, top: 0.2 }
+  job = Job {
+    ..drawn(["CF"]),
+    grid: Grid { radius: 0.1, height: 0.2, columns: 20, rows: 40 },
+    regions: [region_of("casting", :polygon(bow_tie)), region_of("feeder", :cylinder(feeder))],
+  }
+
+  expect refusal(job) == `"regions[0]": has edges that cross, so check the order of its corners`
+}
