@@ -84,7 +84,7 @@ test "a cone that's drawn against the slope of its mold leaves no gap" {
   expect Layout(job).materials.count(material => material is none) == 0
 }
 
-// The next two tests draw on 12 by 12 cells, with corners on the cells' centers and faces, so that
+// The tests below draw on 12 by 12 cells, with corners on the cells' centers and faces, so that
 // many centers lie on an edge.
 type HalfCells = Int where 0 <= it <= 24
 type Microns = Int where 1 <= it <= 50_000
@@ -95,17 +95,19 @@ fn lattice_polygon(corners: [(Int, Int)], cell: Microns) -> Shape {
   :polygon(corners.map(((r, z)) => (lattice_length(r, cell), lattice_length(z, cell))))
 }
 
-// Marks the cells that a shape gets, which are none if it's refused.
-fn lattice_cells(shape: Shape, cell: Microns) -> List<Bool> {
+fn lattice_job(shape: Shape, cell: Microns) -> Job {
   (side, height) = (lattice_length(24, cell), lattice_length(26, cell))
   feeder = Cylinder { radius: side, bottom: side, top: height }
-  job = Job {
+  Job {
     ..drawn(["CF"]),
     grid: Grid { radius: side, height, columns: 12, rows: 13 },
     regions: [region_of("casting", shape), region_of("feeder", :cylinder(feeder))],
   }
+}
 
-  layout = Layout(job) catch _ { return List.filled(144, false) }
+// Marks the cells that a shape gets, which are none if it's refused.
+fn lattice_cells(shape: Shape, cell: Microns) -> List<Bool> {
+  layout = Layout(lattice_job(shape, cell)) catch _ { return List.filled(144, false) }
   layout.roles[..144].map(role => role is :casting)
 }
 
@@ -153,4 +155,27 @@ test "a polygon with two corners in the wrong order is refused" {
   }
 
   expect refusal(job) == `"regions[0]": has edges that cross, so check the order of its corners`
+}
+
+// Solves in whole numbers for a point that's strictly between the ends of both edges.
+fn meet_inside(a: (Int, Int), b: (Int, Int), c: (Int, Int), d: (Int, Int)) -> Bool {
+  whole = (b.0 - a.0) * (d.1 - c.1) - (b.1 - a.1) * (d.0 - c.0)
+  along_first = (c.0 - a.0) * (d.1 - c.1) - (c.1 - a.1) * (d.0 - c.0)
+  along_second = (c.0 - a.0) * (b.1 - a.1) - (c.1 - a.1) * (b.0 - a.0)
+  [along_first, along_second].all(along => 0 < along * whole < whole * whole)
+}
+
+// So few places make corners that repeat, edges that touch and edges in one line common.
+type Place = Int where 0 <= it <= 4
+type Outline = List<(Place, Place)> where 3 <= it.size <= 7
+
+test "a polygon is refused for its outline exactly when two edges cross" (
+  outline: Outline,
+  cell: Microns,
+) {
+  corners = outline.map(((r, z)) => (1 + 5 * r, 3 + 5 * z))
+  edges = List.filled_by(corners.size, at => (corners[at], corners[(at + 1) % corners.size]))
+  crosses = edges.any(((a, b)) => edges.any(((c, d)) => meet_inside(a, b, c, d)))
+  message = refusal(lattice_job(lattice_polygon(corners, cell), cell))
+  expect message.contains("has edges that cross") == crosses
 }
