@@ -35,8 +35,8 @@
   and its pockets agree with its final cells. A stop at a report time may then show that row again.
 - A cell belongs to a shape if its center is in it. A center that's on an edge counts as a hair
   farther out and higher, so shapes that share an edge leave no gap.
-- A region is refused if it reaches outside the grid or is left with no cell, and so is a job with
-  no casting or no feeder.
+- A region is refused if it reaches outside the grid, has edges that cross or is left with no cell,
+  and so is a job with no casting or no feeder. A polygon's edges may touch.
 - The grid's top, side and bottom are open to the air. Empty space that's sealed off from them
   carries no heat.
 - A sloping surface is cooled, or meets the mold, over its true area. It's cooled partly as a side

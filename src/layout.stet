@@ -86,6 +86,9 @@ fn Layout.fill_region(edit self, job: Job, index: Size) {
   (role, material) = filling(job, region.material)
     else fail invalid_region(index, "no material is named \"{region.material}\"")
   if not region.shape.fits_in(@grid) { fail invalid_region(index, "reaches outside the grid") }
+  if region.shape.has_crossing_edges() {
+    fail invalid_region(index, "has edges that cross, so check the order of its corners")
+  }
 
   enthalpy = material.enthalpy(region.temperature)
   if not material.temperature(enthalpy).is_finite() {

@@ -42,6 +42,10 @@ fn edge_at(corners: Corners, index: Size) -> Edge {
   Edge { start: Point { r: r0, z: z0 }, end: Point { r: r1, z: z1 } }
 }
 
+fn edges_of(corners: Corners) -> List<Edge> {
+  List.filled_by(corners.size, index => edge_at(corners, index))
+}
+
 // This is none if the edge doesn't span that height.
 fn Edge.radius_at(self, z: F64) -> F64? {
   if (@start.z <= z) == (@end.z <= z) { return none }
@@ -72,8 +76,8 @@ pub fn Shape.surface_share(self, grid: Grid, cell: Size, face: Face) -> F64 {
 
 // The cosine of the angle between the axis and the nearest edge that's level with the point.
 fn uprightness(corners: Corners, point: Point) -> F64 {
-  edges = List.filled_by(corners.size, index => edge_at(corners, index))
-  cuts = edges.filter_map(edge => edge.radius_at(point.z).map(r => (edge, (r - point.r).abs())))
+  cuts = edges_of(corners)
+    .filter_map(edge => edge.radius_at(point.z).map(r => (edge, (r - point.r).abs())))
   (nearest, _) = cuts.min_by(cut => cut.1) else panic("a line through a polygon meets an edge")
   (width, height) = (nearest.end.r - nearest.start.r, nearest.end.z - nearest.start.z)
   height.abs() / width.hypot(height)
@@ -89,4 +93,25 @@ pub fn Shape.fits_in(self, grid: Grid) -> Bool {
     }
     :polygon(corners) => corners.all(((r, z)) => r <= grid.radius and z <= grid.height)
   }
+}
+
+// Edges that only touch, or run along each other, don't count.
+pub fn Shape.has_crossing_edges(self) -> Bool {
+  :polygon(corners) = self else return false
+  edges = edges_of(corners)
+  for index, edge in edges {
+    if edges[..index].any(other => edge.separates(other) and other.separates(edge)) { return true }
+  }
+
+  false
+}
+
+// Whether the other edge's ends are on opposite sides of this one's line.
+fn Edge.separates(self, other: Edge) -> Bool { @side_of(other.start) * @side_of(other.end) < 0 }
+
+// This is 1 on the left, -1 on the right, and 0 if only rounding keeps the point off the line.
+fn Edge.side_of(self, point: Point) -> Int {
+  left = (@end.r - @start.r) * (point.z - @start.z)
+  right = (@end.z - @start.z) * (point.r - @start.r)
+  if left.is_near(right, 1e-9 * left.abs()) { 0 } else if left > right { 1 } else { -1 }
 }
