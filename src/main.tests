@@ -119,6 +119,13 @@ test "a stop for the energy error names that alone" with scenarios {
   })
 }
 
+test "an error that's only just above its tolerance doesn't print as equal to it" with scenarios {
+  with_tool(() => {
+    change_job("\{}", `{"max_iterations": 1, "residual": 10, "energy": 0.00333}`)
+    expect run_command("tube.json").stderr.contains("above tolerance (0.003333 > 0.00333) after")
+  })
+}
+
 test "a job that can't be read or is invalid exits with 2" with scenarios {
   with_tool(() => {
     expect run_command("x") == refusal(`"x": no such file or folder`)
