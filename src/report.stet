@@ -93,7 +93,12 @@ fn rejection(step: Step, tolerances: Tolerances) -> Text {
 fn excess(name: Str, error: F64, tolerance: F64) -> Text? {
   if error <= tolerance { return none }
   if not error.is_finite() { return "the {name} overflowed" }
-  "the {name} stayed above tolerance ({scientific(error)} > {scientific(tolerance)})"
+
+  // An error that creeps up on its tolerance needs more digits to tell the two apart.
+  var digits: Digits = 3
+  while digits < 17 and as_read(error, digits) == as_read(tolerance, digits) { digits += 1 }
+  comparison = "{scientific(error, digits)} > {scientific(tolerance, digits)}"
+  "the {name} stayed above tolerance ({comparison})"
 }
 
 fn place(point: Point) -> Text { "r {mm(point.r)}, z {mm(point.z)} mm" }
@@ -105,7 +110,12 @@ fn span(extent: Extent) -> Text {
 
 pub fn mm(meters: F64) -> Text { decimal(meters * 1e3, 1) }
 fn cubic_cm(cubic_meters: F64) -> Text { decimal(cubic_meters * 1e6, 1) }
-fn scientific(value: F64) -> Text { printf.format_double(value, 'g', 3) }
+
+// No two different F64s agree to 17 digits.
+type Digits = Int where 1 <= it <= 17
+
+fn scientific(value: F64, digits: Digits = 3) -> Text { printf.format_double(value, 'g', digits) }
+fn as_read(value: F64, digits: Digits) -> F64? { scientific(value, digits).to_float() }
 
 // A small value keeps three digits, so that a tiny pocket never shows as 0.
 pub fn decimal(value: F64, places: Int) -> Text {
