@@ -82,9 +82,9 @@ tested.
 
 Only tested:
 - The heat flow, against heat balances and exact solutions. For bare metal, they're a flat front
-  (within 0.5%), a round front, a ball and a cooling cylinder (1%). In a mold (1%), they're a pure
-  metal and an alloy on iron, and through a contact resistance, an alloy on sand, a round front and a
-  ball. The alloy in them conducts as well liquid as solid.
+  (within 0.5%), and a round front, a ball, a cooling cylinder and an alloy whose liquid conducts less
+  than its solid (1%). In a mold (1%), they're a pure metal and an alloy on iron, and through a contact
+  resistance, an alloy on sand, a round front and a ball.
 - The area that heat leaves through, against that of generated balls, cones and rings (2%).
 - Each accepted step's residual and energy error, against a separate model on generated molds. Also
   that steps do converge, how long they are, and when a run may end early.

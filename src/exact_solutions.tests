@@ -161,6 +161,41 @@ test "an alloy's solidus and liquidus on an iron mold are within 1% of the exact
   expect (isotherm(run, 600.0) / (behind_liquidus(liquidus).1 * reach)).is_near(1.0, 0.01)
 }
 
+// Against a wall at 360 °C, the temperature depends only on the rate, even if the conductivity
+// varies. Given the wall's flux times 2√t, this integrates the heat equation as far as `rate`.
+fn alloy_temperature(wall_flux: F64, rate: F64) -> F64 {
+  steps = 5000
+  width = rate / F64(steps)
+  var degrees = 360.0, flux = wall_flux
+  for step in 0..steps {
+    conductivity = 200.0 - 100.0 * ((degrees - 600.0) / 60.0).clamp(0.0, 1.0)
+    capacity = if degrees < 600.0 {
+      2.5e6
+    } else if degrees < 660.0 {
+      mushy_zone.capacity
+    } else {
+      3e6
+    }
+
+    degrees += flux / conductivity * width
+    flux *= (-2.0 * (F64(step) + 0.5) * width * capacity / conductivity * width).exp()
+  }
+
+  degrees
+}
+
+test "an alloy whose liquid conducts half as well is within 1% of the similarity solution" {
+  // Far from the wall, the metal is still at 760 °C.
+  wall_flux = 1e9 * largest_rate(scaled => alloy_temperature(1e9 * scaled, 0.02) < 760.0)
+  grid = Grid { radius: 0.01, height: 0.3, columns: 1, rows: 300 }
+  time = Timing { end: 40.0, report_every: 40.0, max_step: 0.1 }
+  run = finished(ingot(grid, alloy, 760.0, Cooling { bottom: held_at(360.0) }, time))
+  for degrees in [600.0, 660.0] {
+    exact = largest_rate(rate => alloy_temperature(wall_flux, rate) < degrees)
+    expect (isotherm(run, degrees) / (2.0 * exact * F64(40).sqrt())).is_near(1.0, 0.01)
+  }
+}
+
 // Sand doesn't cool the alloy below its solidus, so this is Carslaw and Jaeger's problem of two
 // bodies with a resistance between them. The largest resistance halves the heat that's given up.
 test "an alloy freezes on sand within 1% of the exact amount, through a contact resistance" {
