@@ -8,10 +8,19 @@
 - **Which volume is a pocket's "true ring-shaped volume"?** Its cells may be partly frozen. The
   report gives the volume of their rings, and beside it the liquid that's left in them.
 - **When does the feeder stop feeding?** Here, any liquid cell of the feeder supplies the liquid that
-  it's joined to, whatever its height, and even under a frozen top.
+  it's joined to, whatever its height, and even under a frozen top. So a feeder that's wholly below
+  its casting gives no pocket. The alternative is to feed only what's lower than the feeder's liquid.
 - **How exact is "exactly when"?** Here it's to within `pocket_time`, 1 ms by default, or rounding
   would break a wall that freezes evenly into false pockets. A pocket that lasts for less than that
-  may go unreported, so a casting that freezes in milliseconds needs a lower one.
+  may go unreported, so a casting that freezes in milliseconds needs a lower one. One that freezes
+  slowly, or has a loose `residual`, needs a higher one: an even bar gets false pockets if it's 2 m
+  across and takes days, or 0.5 m across with a `residual` of 1e-3. The alternative is a default
+  that's a share of the time gone by.
+- **Should a run give up when its steps stay very short?** Here it goes on while any step down to
+  `min_step` meets the tolerances. With a `residual` of 1e-13, which is near rounding, the ball takes
+  over 10 minutes in place of 2 s. The alternative is a limit on the number of steps.
+- **Should there be a largest grid?** The spec gives none, so one that's too large for memory isn't
+  refused by name, and ends with exit code 102.
 
 ## Rules that must always hold
 1. I'm told of a pocket at the moment that it loses its last liquid path to the feeder: never while
@@ -48,5 +57,5 @@
 - A run ends early once all of the metal is solid and nothing is hot enough to melt it again.
 - Steps aim to change no cell by more than 5 K or 0.2 in liquid fraction. Missing that aim never
   stops a run. A step may be shorter than `min_step` in order to land on a report time.
-- `--out` is written once, whole, when the run ends or stops, so Ctrl-C saves nothing. It may not name
-  the job file. Its cells are numbered from 0, outward from the axis and then upward.
+- `--out` is written once, whole, when the run ends or stops, so Ctrl-C or `| head` saves nothing.
+  It may not name the job file. Its cells are numbered from 0, outward from the axis and then upward.

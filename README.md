@@ -27,6 +27,8 @@ report, and `--out` saves the pockets, fronts, accepted steps and final cells as
 | 1 | An error stayed above tolerance. The accepted steps are still shown and saved |
 | 2 | The job or the command line is wrong |
 | 3 | The results can't be saved |
+| 101 | The report couldn't be printed, or the program has a bug |
+| 102 | Memory ran out, as it does if the grid is too large |
 
 ## The job file
 Start from a file in examples/. Units are SI (m, s, kg, J, W), with temperatures in °C, here and in
@@ -61,7 +63,8 @@ and the feeder's level doesn't fall.
 ## What's proved and what's tested
 Proved, for every input:
 - After each step, a cell counts as liquid exactly when it's metal and its enthalpy is above the
-  cutoff's. Working out that enthalpy from the metal's properties is only tested.
+  cutoff's, though the paths and a report's front may lag that by `pocket_time`. Working out that
+  enthalpy from the metal's properties is only tested.
 - At each check of the paths, a cell counts as fed exactly when it has a liquid path to the feeder.
   All liquid that has just lost its last path is put in a new pocket, and no solid or fed cell is.
   So is liquid that appears with no path, unless it's joined to some that was already trapped.
