@@ -1,26 +1,12 @@
 # Notes
 
 ## Open questions
-- **Is liquid that never had a path to the feeder a pocket?** The spec asks for "any liquid cut off
-  from the feeder", but also for a report "exactly when it loses its last liquid path". Nothing
-  feeds such liquid, so it's reported when it first appears, at the start or on melting, and is
-  marked "never fed".
-- **Which volume is a pocket's "true ring-shaped volume"?** Its cells may be partly frozen. The
-  report gives the volume of their rings, and beside it the liquid that's left in them.
-- **When does the feeder stop feeding?** Here, any liquid cell of the feeder supplies the liquid that
-  it's joined to, whatever its height, and even under a frozen top. So a feeder that's wholly below
-  its casting gives no pocket. The alternative is to feed only what's lower than the feeder's liquid.
-- **How exact is "exactly when"?** Here it's to within `pocket_time`, 1 ms by default, or rounding
-  would break a wall that freezes evenly into false pockets. A pocket that lasts for less than that
-  may go unreported, so a casting that freezes in milliseconds needs a lower one. One that freezes
-  slowly, or has a loose `residual`, needs a higher one: an even bar gets false pockets if it's 2 m
-  across and takes days, or 0.5 m across with a `residual` of 1e-3. The alternative is a default
-  that's a share of the time gone by.
-- **Should a run give up when its steps stay very short?** Here it goes on while any step down to
-  `min_step` meets the tolerances. With a `residual` of 1e-13, which is near rounding, the ball takes
-  over 10 minutes in place of 2 s. The alternative is a limit on the number of steps.
-- **Should there be a largest grid?** The spec gives none, so one that's too large for memory isn't
-  refused by name, and ends with exit code 102.
+- **Does "Pipe: none." have a second line?** Here it doesn't, since there's no pipe to stay in the
+  feeder. The alternative is to follow it with "The pipe stays in the feeder."
+- **Who goes short when several cells of one row freeze together, and the rows above run dry?** Here
+  each gets the same share of its loss. The alternative is to feed them outward from the axis.
+- **Whose is the cavity if an old pocket melts into fed liquid just as that's cut off?** The whole
+  body is reported as a new pocket, so here it's that one's. The alternative is the old, lower number.
 
 ## Rules that must always hold
 1. I'm told of a pocket at the moment that it loses its last liquid path to the feeder: never while
@@ -33,6 +19,11 @@
    the cooled surfaces.
 6. The front moves as fast as the physics says, wherever there's an exact answer to compare with.
 7. A mistake in my job file is refused by name, and never simulated as something else.
+8. No metal is made or lost: the cavities add up to the shrinkage times the liquid used, and no cell
+   loses more than it held.
+9. Metal never runs uphill or from one body to another, so a pocket that freezes alone leaves the
+   shrinkage times the liquid that it held when it was cut off.
+10. Shrinkage changes no temperature, step, front or pocket.
 
 ## Other rules
 - Liquid passes through a cell's faces, and never across a corner.
@@ -59,3 +50,11 @@
   stops a run. A step may be shorter than `min_step` in order to land on a report time.
 - `--out` is written once, whole, when the run ends or stops, so Ctrl-C or `| head` saves nothing.
   It may not name the job file. Its cells are numbered from 0, outward from the axis and then upward.
+- Shrinkage is worked out up to each step's end and each moment that cells pass the cutoff. Between
+  two of those, a body's rows freeze in turn, lowest first.
+- For shrinkage too, cells that pass the cutoff within `pocket_time` do so together. A cell that dips
+  below it and is back within that group keeps its liquid.
+- If only one part of a split pocket is fed again, or melts into another pocket, the other parts keep
+  their number.
+- Rounding doesn't decide a tie. A loss that's made up to within a billionth leaves no cavity lower
+  down, and a cell that's within a billionth of half empty is drawn as `O`.

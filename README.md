@@ -60,6 +60,23 @@ enough, so run again with more cells and a lower `max_step` to see that. The whe
 with 6,000 cells, and a minute with 100,000. Heat moves only by conduction: the liquid doesn't flow,
 and the feeder's level doesn't fall.
 
+## Limits
+- Liquid that never had a path to the feeder is a pocket too. It's reported when it first appears, at
+  the start or on melting, and is marked "never fed".
+- A pocket's volume is that of its cells' whole rings, though they may be partly frozen. The liquid
+  that's left in them is given beside it.
+- Any liquid cell of the feeder counts as feeding the liquid that it's joined to, whatever its height,
+  and even under a frozen top. So a feeder that's wholly below its casting gives no pocket.
+- A pocket's time is exact to within `pocket_time`, or rounding would break a wall that freezes evenly
+  into false pockets. One that lasts for less may go unreported, so a casting that freezes in
+  milliseconds needs a lower `pocket_time`. One that freezes slowly, or has a loose `residual`, needs
+  a higher one: an even bar gets false pockets if it's 2 m across and takes days, or 0.5 m across with
+  a `residual` of 1e-3.
+- The number of steps has no limit, and a run goes on while any step down to `min_step` meets the
+  tolerances. With a `residual` of 1e-13, which is near rounding, the ball takes over 10 minutes in
+  place of 2 s.
+- There's no largest grid. One that's too large for memory ends with exit code 102.
+
 ## What's proved and what's tested
 Proved, for every input:
 - After each step, a cell counts as liquid exactly when it's metal and its enthalpy is above the
