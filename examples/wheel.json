@@ -1,7 +1,7 @@
 {
   "grid": { "radius": 0.19, "height": 0.2, "columns": 76, "rows": 80 },
   "metal": {
-    "density": 7400, "latent_heat": 270000, "solidus": 1450, "liquidus": 1505,
+    "density": 7400, "latent_heat": 270000, "solidus": 1450, "liquidus": 1505, "shrinkage": 0.03,
     "solid": { "specific_heat": 680, "conductivity": 31 },
     "liquid": { "specific_heat": 800, "conductivity": 27 }
   },

@@ -2,7 +2,7 @@
 import json { Json }
 import ./grid { Grid }
 import ./materials { Metal, MoldMaterial }
-import ./quantities { Celsius, Fraction, NonNegative, Positive }
+import ./quantities { Celsius, Fraction, NonNegative, Positive, ProperFraction }
 import ./shapes { Shape }
 
 pub data Job {
@@ -13,7 +13,7 @@ pub data Job {
   cooling: Cooling,
   time: Timing,
   tolerances: Tolerances = Tolerances {},
-  liquid_cutoff: Cutoff = 0.3,
+  liquid_cutoff: ProperFraction = 0.3,
 }
 
 Job is Json
@@ -46,7 +46,6 @@ pub data Tolerances {
 }
 
 pub type Iterations = Int where it >= 1, "must be 1 or more"
-pub type Cutoff = F64 where 0.0 <= it < 1.0, "must be 0 or more, and below 1"
 
 pub data InvalidJob { message: Text }
 

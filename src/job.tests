@@ -34,6 +34,16 @@ test "a number outside its range is refused by name" {
     == `"liquid_cutoff": must be 0 or more, and below 1`
 }
 
+test "shrinkage is 0 unless it's given, and has to be 0 or more and below 1" {
+  expect parse(wheel.utf8_lossy()).metal.shrinkage == 0.03
+  expect parse(wheel.utf8_lossy().replace(`"shrinkage": 0.03,`, "")).metal.shrinkage == 0.0
+  given = `"shrinkage": 0.03`
+  expect refusal(given, `"shrinkage": ` + each("0", "0.999")) == "accepted"
+  expect refusal(given, `"shrinkage": ` + each("1", "3", "-0.01"))
+    == `"metal.shrinkage": must be 0 or more, and below 1`
+  expect refusal(given, `"shrinkage": ` + each("null", `"NaN"`)).contains("metal.shrinkage")
+}
+
 test "a field or a mold material that's given twice is refused" {
   expect refusal("7400", `7400, "density": 7000`) == `"metal.density": appears twice`
   expect refusal(`"sleeve": {`, `"sand": {`).contains("appears twice")

@@ -1,5 +1,5 @@
 // How enthalpy, in joules per cubic meter, gives a cell's temperature and liquid fraction.
-import ./quantities { Celsius, NonNegative, Positive }
+import ./quantities { Celsius, NonNegative, Positive, ProperFraction }
 
 pub data Phase { specific_heat: Positive, conductivity: Positive }
 
@@ -11,6 +11,7 @@ pub data Metal {
   liquidus: Celsius,
   solid: Phase,
   liquid: Phase,
+  shrinkage: ProperFraction = 0.0,  // The share of its volume that liquid loses on freezing.
 } where solidus <= liquidus, "has its solidus above its liquidus"
 
 // Anything that never melts: sand, a chill or an insulating sleeve.
