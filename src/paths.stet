@@ -95,3 +95,25 @@ fn visit(cell: Size, open: [Bool], edit reached: List<Bool>, edit queue: List<Si
     queue.push(cell)
   }
 }
+
+// Divides the open cells into bodies that are joined by faces. Each lists its cells in order.
+pub fn bodies(columns: Size, open: [Bool]) -> List<List<Size>> {
+  require columns > 0
+
+  // One search serves for all of them, so that many small bodies cost no more than a large one.
+  var reached = List.filled(open.size, false), found = List<List<Size>>()
+  for seed in 0..open.size {
+    if reached[seed] or not open[seed] { continue }
+    var body = List<Size>(), done: Size = 0
+    visit(seed, open, edit reached, edit body)
+    while done < body.size {
+      spread(columns, body[done], open, edit reached, edit body)
+      done += 1
+    }
+
+    body.sort_by_int(cell => cell)
+    found.push(body)
+  }
+
+  found
+}

@@ -25,3 +25,23 @@ test "a path doesn't cross a corner, or wrap from one row to the next" {
 test "a closed start reaches nothing" {
   expect flooded(["o", "s", "o", "S"]) == [".", ".", "*", "*"]
 }
+
+test "bodies that meet only at a corner, or across the end of a row, are apart" {
+  open = "o.oo.ooo.o..".bytes.map(mark => mark == 'o')
+  expect bodies(3, open) == [[0, 3, 6, 7, 9], [2, 5]]
+}
+
+type Columns = Int where 1 <= it <= 5
+
+test "each open cell is in one body, with just the cells that it can reach" (
+  columns: Columns,
+  open: [Bool; 20],
+) {
+  found = bodies(columns, open)
+  for cell in 0..20 {
+    reached = reachable(columns, open, [cell])
+    joined = List.filled_by(20, other => Size(other)).filter(other => reached[other])
+    own = found.filter(body => body.has(cell))
+    expect if open[cell] { own == [joined] } else { own.is_empty() }
+  }
+}
