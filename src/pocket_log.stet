@@ -78,7 +78,13 @@ pub fn PocketLog.new(layout: Layout, take liquid: List<Bool>, pocket_time: F64) 
 
 // Notes the cells that passed the cutoff in one step, earliest first. Paths are checked for each
 // group, since a pocket may form and freeze within the step.
-pub fn PocketLog.note_step(edit self, layout: Layout, span: Frozen<Span>, crossings: [Crossing]) {
+pub fn PocketLog.note_step(
+  edit self,
+  layout: Layout,
+  span: Frozen<Span>,
+  crossings: [Crossing],
+  on_check: fn(PocketLog, Group),
+) {
   claim keeps_pockets(old self, self)
   claim @liquid.size == (old @liquid).size
   claim @tracker.feeder == old @tracker.feeder and @tracker.columns == old @tracker.columns
@@ -107,21 +113,22 @@ pub fn PocketLog.note_step(edit self, layout: Layout, span: Frozen<Span>, crossi
   }
 
   for crossing in crossings {
-    if @is_group_over(crossing.time) { @close_group(layout) }
+    if @is_group_over(crossing.time) { @close_group(layout, on_check) }
     first_time = @open_group?.first_time else crossing.time
     @open_group = Group { first_time, last_time: crossing.time, span }
     @liquid[crossing.cell] = crossing.is_rising
   }
 
-  if @is_group_over(span.end.time) { @close_group(layout) }
+  if @is_group_over(span.end.time) { @close_group(layout, on_check) }
 }
 
 fn PocketLog.is_group_over(self, time: F64) -> Bool {
   @open_group is some(group) and time - group.first_time > @pocket_time
 }
 
-// Checks the paths, and adds a pocket for each pool that the open group has cut off.
-pub fn PocketLog.close_group(edit self, layout: Layout) {
+// Checks the paths, and adds a pocket for each pool that the open group has cut off. Then
+// `on_check` is shown the log as it stands at that group's moment.
+pub fn PocketLog.close_group(edit self, layout: Layout, on_check: fn(PocketLog, Group)) {
   claim @open_group is none and @liquid == old @liquid
   claim @tracker.feeder == old @tracker.feeder and @tracker.columns == old @tracker.columns
   claim keeps_pockets(old self, self)
@@ -144,6 +151,8 @@ pub fn PocketLog.close_group(edit self, layout: Layout) {
   @pockets.append(
     pools.map(pool => measure(layout, pool, time, cell => group.span.enthalpy_at(time, cell)))
   )
+
+  on_check(self, group)
 }
 
 fn measure(layout: Layout, pool: Pool, time: F64, enthalpy: fn(Size) -> F64) -> Pocket {

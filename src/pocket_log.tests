@@ -7,7 +7,7 @@ fn pockets_after(step_ends: [F64], pocket_time: F64) -> List<Text> {
   var log = PocketLog(layout, [true, true, true, true], pocket_time), start = 10.0
   for end in step_ends {
     span = Span { start: instant(start), end: instant(end) }
-    log.note_step(layout, Frozen.of(span), span.crossings([0, 1, 2, 3], 0.0))
+    log.note_step(layout, Frozen.of(span), span.crossings([0, 1, 2, 3], 0.0), (_, _) => {})
     start = end
   }
 

@@ -1,4 +1,5 @@
 // A run in progress: its accepted steps, and the freezing and the pockets that they've brought.
+import ./cavities { Cavities }
 import ./crossings { Crossing, Instant, Span }
 import ./heat { cell_residual, total_energy_error }
 import ./job { Job }
@@ -13,6 +14,7 @@ pub type Simulation {
   pub readonly layout: Layout,
   pub readonly stepper: Stepper,
   pub readonly log: PocketLog,
+  pub readonly cavities: Cavities?,  // This is none if the metal doesn't shrink.
   pub readonly metal_cells: List<Size>,
 
   // When each cell became wholly solid. It's none for a cell that isn't solid metal.
@@ -57,10 +59,12 @@ pub fn Simulation.new(job: Job) -> Simulation {
     if not (enthalpy[cell] > 0.0) { frozen_at[cell] = 0.0 }
   }
 
+  log = PocketLog(layout, liquid, job.tolerances.pocket_time)
   Simulation {
     layout,
     stepper: Stepper(layout, job.time, job.tolerances),
-    log: PocketLog(layout, liquid, job.tolerances.pocket_time),
+    log,
+    cavities: if job.metal.shrinkage > 0.0 { Cavities(layout, log) } else { none },
     metal_cells,
     frozen_at,
     liquid_level,
@@ -74,7 +78,7 @@ pub fn Simulation.advance(edit self, until: F64) {
   require @time() < until
   claim identical(@layout, old @layout) and identical(@liquid_level, old @liquid_level)
 
-  // A rejected step changes no cell, and adds no pocket or freezing time.
+  // A rejected step changes no cell, and adds no pocket, cavity or freezing time.
   claim if fails { identical(self, old self) }
 
   // The run's heat changes only by a step that's within tolerance.
@@ -104,7 +108,11 @@ pub fn Simulation.advance(edit self, until: F64) {
   span = Frozen.of(Span { start, end })
 
   note_freezing(edit @frozen_at, span.crossings(@metal_cells, 0.0))
-  @log.note_step(@layout, span, span.crossings(@metal_cells, @liquid_level))
+  @log.note_step(@layout, span, span.crossings(@metal_cells, @liquid_level), (log, group) => {
+    if edit @cavities is some(cavities) { cavities.note_check(@layout, log, group) }
+  })
+
+  if edit @cavities is some(cavities) { cavities.note_step(@layout, @log, span.end) }
 }
 
 fn note_freezing(edit frozen_at: [F64?], crossings: [Crossing]) {
@@ -129,7 +137,11 @@ pub fn Simulation.finish(edit self) {
   claim @log.open_group is none and keeps_pockets(old @log, @log)
   claim identical(@stepper, old @stepper)
 
-  @log.close_group(@layout)
+  @log.close_group(@layout, (log, group) => {
+    if edit @cavities is some(cavities) { cavities.note_check(@layout, log, group) }
+  })
+
+  if edit @cavities is some(cavities) { cavities.finish(@layout) }
 }
 
 // This is none for an empty cell.
