@@ -7,9 +7,9 @@ import ./samples { AnyMold, alloy, drawn, pure }
 import ./simulation { Simulation }
 
 // `melted` is each cell's enthalpy as a share of what melts the metal, and -1 if it isn't metal.
-data Frame { time: F64, melted: List<F64> }
+pub data Frame { time: F64, melted: List<F64> }
 
-fn frame_of(run: Simulation) -> Frame {
+pub fn frame_of(run: Simulation) -> Frame {
   metal = run.layout.metal
   specific_heat = (metal.solid.specific_heat + metal.liquid.specific_heat) / 2.0
   whole = metal.density * (metal.latent_heat + specific_heat * (metal.liquidus - metal.solidus))
@@ -24,7 +24,7 @@ fn frame_of(run: Simulation) -> Frame {
   Frame { time: run.time(), melted }
 }
 
-fn melted_at(frames: [Frame], time: F64, cell: Size) -> F64 {
+pub fn melted_at(frames: [Frame], time: F64, cell: Size) -> F64 {
   next =
     frames.find_where(frame => frame.time > time) else return frames[frames.size - 1].melted[cell]
   (early, late) = (frames[next - 1], frames[next])
@@ -32,10 +32,10 @@ fn melted_at(frames: [Frame], time: F64, cell: Size) -> F64 {
   weighted / (late.time - early.time)
 }
 
-data Flip { time: F64, cell: Size }
+pub data Flip { time: F64, cell: Size }
 
 // Finds by bisection each moment at which a cell passes the cutoff.
-fn flips(frames: [Frame], cutoff: F64) -> List<Flip> {
+pub fn flips(frames: [Frame], cutoff: F64) -> List<Flip> {
   var found = List<Flip>()
   for next in 1..frames.size {
     for cell, melted in frames[next].melted {
@@ -56,7 +56,7 @@ fn flips(frames: [Frame], cutoff: F64) -> List<Flip> {
 }
 
 // The bodies of liquid, found by merging any two that are side by side.
-fn bodies(columns: Int, liquid: [Bool]) -> List<List<Size>> {
+pub fn bodies(columns: Int, liquid: [Bool]) -> List<List<Size>> {
   var found = List<List<Size>>()
   for cell, is_liquid in liquid {
     if not is_liquid { continue }
@@ -75,9 +75,9 @@ fn bodies(columns: Int, liquid: [Bool]) -> List<List<Size>> {
   found
 }
 
-data Expected { time: F64, was_fed: Bool, cells: List<Size> }
+pub data Expected { time: F64, was_fed: Bool, cells: List<Size> }
 
-fn expected_pockets(job: Job, is_feeder: [Bool], frames: [Frame]) -> List<Expected> {
+pub fn expected_pockets(job: Job, is_feeder: [Bool], frames: [Frame]) -> List<Expected> {
   var left = flips(frames, job.liquid_cutoff), time = 0.0, found = List<Expected>()
   var liquid = frames[0].melted.map(melted => melted > job.liquid_cutoff)
   var was_liquid = List.filled(liquid.size, false), was_fed = List<Size>()
@@ -153,10 +153,10 @@ fn checked_pockets(job: Job) -> List<Pocket> {
   pockets
 }
 
-table Grouping | seconds: F64 {
-  usual        | 1e-3
-  within_step  | 0.047
-  across_steps | 0.61
+pub table Grouping | seconds: F64 {
+  usual            | 1e-3
+  within_step      | 0.047
+  across_steps     | 0.61
 }
 
 test "in any mold, the pockets are just those of the model" (

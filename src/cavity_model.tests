@@ -1,0 +1,212 @@
+// Compares a run's cavities with those of a plain model of the rules in README.md, which looks back
+// over the enthalpies of the whole run. It shares no code with the program, and has to stay that
+// way.
+import math { pi }
+import ./job { Job }
+import ./materials { Metal }
+import ./pocket_model {
+  Expected, Frame, Grouping, bodies, expected_pockets, flips, frame_of, melted_at,
+}
+import ./samples { AnyMold, alloy, drawn, pure }
+import ./simulation { Simulation }
+
+// An owner is 0 for the pipe, or a pocket's number. `cavity` is by owner, and then by cell.
+type Model {
+  columns: Int,
+  shrinkage: F64,
+  is_liquid: List<Bool>,
+  liquid: List<F64>,
+  lowest: List<F64>,
+  owner: List<Size?>,
+  cavity: List<List<F64>>,
+}
+
+// Cells are 1 cm square, and volumes here are in cm3.
+fn ring(columns: Int, cell: Size) -> F64 { pi * F64(2 * (cell % columns) + 1) }
+
+fn Model.freeze(edit self, wanted: [F64]) {
+  for body in bodies(@columns, @is_liquid) {
+    owner = @owner[body[0]] else panic("every body has an owner")
+    rows = body.chunks_by(cell => cell / @columns)
+    for level, row in rows {
+      solids = row.map(cell => min(wanted[cell], @liquid[cell]))
+      losses = solids.map(solid => solid / (1.0 - @shrinkage) - solid)
+      var supplied = 0.0
+      for higher in reverse rows[level + 1..] {
+        held = higher.sum(cell => @liquid[cell])
+        taken = min(held, losses.sum() - supplied)
+        if taken <= 0.0 { continue }
+        for cell in higher {
+          gift = taken * (@liquid[cell] / held)
+          @liquid[cell] = max(@liquid[cell] - gift, 0.0)
+          @cavity[owner][cell] += gift
+        }
+
+        supplied += taken
+      }
+
+      // Whatever part of the space that its liquid left isn't solid now is cavity.
+      for at, cell in row {
+        if solids[at] == 0.0 { continue }
+        received = supplied * losses[at] / losses.sum()
+        used = min(solids[at] / (1.0 - @shrinkage), @liquid[cell] + received)
+        @liquid[cell] = max(@liquid[cell] + received - used, 0.0)
+        @cavity[owner][cell] += (used - received) - used * (1.0 - @shrinkage)
+      }
+    }
+  }
+}
+
+fn Model.cool_to(edit self, frames: [Frame], time: F64) {
+  var wanted = List<F64>()
+  for cell in 0..@lowest.size {
+    fraction = melted_at(frames, time, cell).clamp(0.0, 1.0)
+    wanted.push(ring(@columns, cell) * max(@lowest[cell] - fraction, 0.0))
+    @lowest[cell] = min(@lowest[cell], fraction)
+  }
+
+  @freeze(wanted)
+}
+
+fn Model.assign_owners(edit self, is_feeder: [Bool], pockets: [Expected], time: F64) {
+  var owner = List<Size?>.filled(@owner.size, none)
+  for body in bodies(@columns, @is_liquid) {
+    reported = pockets.find_where(pocket => pocket.time == time and pocket.cells == body)
+    for cell in body {
+      owner[cell] = if body.any(other => is_feeder[other]) {
+        0
+      } else if reported is some(index) {
+        index + 1
+      } else {
+        body.filter_map(other => @owner[other]).min()
+      }
+    }
+  }
+
+  @owner = owner
+}
+
+fn modeled(job: Job, is_feeder: [Bool], pockets: [Expected], frames: [Frame]) -> Model {
+  start = frames[0].melted.map(melted => melted.clamp(0.0, 1.0))
+  var model = Model {
+    columns: job.grid.columns,
+    shrinkage: job.metal.shrinkage,
+    is_liquid: start.map(fraction => fraction > job.liquid_cutoff),
+    liquid: List.filled_by(start.size, cell => {
+      if start[cell] > job.liquid_cutoff { ring(job.grid.columns, cell) * start[cell] } else { 0.0 }
+    }),
+    lowest: start,
+    owner: List<Size?>.filled(start.size, none),
+    cavity: List.filled(pockets.size + 1, List.filled(start.size, 0.0)),
+  }
+
+  model.assign_owners(is_feeder, pockets, 0.0)
+  var left = flips(frames, job.liquid_cutoff), step_ends = frames.map(frame => frame.time)
+  while not left.is_empty() {
+    together = left.filter(flip => flip.time - left[0].time <= job.tolerances.pocket_time)
+    time = together[together.size - 1].time
+    left.remove_range(0, together.size)
+    while step_ends[0] < time { model.cool_to(frames, step_ends.remove(0)) }
+    model.cool_to(frames, time)
+
+    var is_liquid = copy model.is_liquid
+    for flip in together { is_liquid[flip.cell] = not is_liquid[flip.cell] }
+    model.freeze(List.filled_by(start.size, cell => if is_liquid[cell] {
+      0.0
+    } else {
+      model.liquid[cell]
+    }))
+
+    model.is_liquid = is_liquid
+    model.assign_owners(is_feeder, pockets, time)
+  }
+
+  for time in step_ends { model.cool_to(frames, time) }
+  model
+}
+
+// Runs a job, and returns the volumes of its pipe and its pockets' cavities once they've been
+// compared.
+fn checked_cavities(job: Job) -> List<F64> {
+  var run = Simulation(job), frames: List<Frame> = [frame_of(run)]
+  while run.ending(job.time.end) is none {
+    run.advance(job.time.end)
+    frames.push(frame_of(run))
+  }
+
+  run.finish()
+  is_feeder = run.layout.roles.map(role => role is :feeder)
+
+  // Pockets that form together are numbered in the run's order.
+  pockets = expected_pockets(job, is_feeder, frames).sorted_by(wanted => {
+    run.log.pockets.find_where(
+      pocket => pocket.cells == wanted.cells and pocket.time.is_near(wanted.time, 1e-9)
+    ) else panic("the run lacks a pocket")
+  })
+
+  model = modeled(job, is_feeder, pockets, frames)
+  cavities = run.cavities else panic("the metal doesn't shrink")
+  found = [cavities.pipe] + cavities.pockets
+  expect found.size == model.cavity.size
+  for owner, hollows in found {
+    for cell, wanted in model.cavity[owner] {
+      expect (1e6 * (hollows.get(cell) else 0.0)).is_near(wanted, 1e-7)
+    }
+  }
+
+  expect_no_metal_lost(job, frames[0].melted, model.liquid.sum(), cavities.by_cell())
+  found.map(hollows => 1e6 * hollows.values().sum())
+}
+
+fn expect_no_metal_lost(job: Job, start: [F64], liquid_left: F64, cavity: [F64]) {
+  var all_held = 0.0
+  for cell, melted in start {
+    held = if melted > job.liquid_cutoff {
+      ring(job.grid.columns, cell) * min(melted, 1.0)
+    } else {
+      0.0
+    }
+
+    expect 0.0 <= 1e6 * cavity[cell] <= held * (1.0 + 1e-12)
+    all_held += held
+  }
+
+  expect (1e6 * cavity.sum()).is_near(job.metal.shrinkage * (all_held - liquid_left), 1e-7)
+}
+
+table Shrinkage | share: F64 {
+  slight        | 0.03
+  heavy         | 0.3
+  extreme       | 0.9
+}
+
+test "in any mold, the cavities are those of the model" (
+  mold: AnyMold,
+  shrinkage: Shrinkage,
+  grouping: Grouping,
+  is_coarse: Bool,
+  ends_early: Bool,
+) {
+  var job = mold.job()
+  job.metal.shrinkage = shrinkage.share
+  job.tolerances.pocket_time = grouping.seconds
+  job.time.min_step = if is_coarse { 1.0 } else { 0.2 }
+  job.time.end = if ends_early { 2.3 } else { 12.0 }
+  _ = checked_cavities(job)
+}
+
+test "a neck that freezes in stages leaves a cavity in each of two pockets" {
+  var job = drawn(["FFF...", "FFF...", "FFF...", "CCC...", "C.....", "CCC.CC", "CCCCCC", "CCC.CC"])
+  job.metal = Metal { ..each(pure, alloy), shrinkage: 0.05 }
+  job.tolerances.pocket_time = each(Grouping.all).seconds
+  job.time.min_step = 0.1
+  expect checked_cavities(job)[1..].count(volume => volume > 0.0) >= 2
+}
+
+test "a pool that hot iron melts holds no liquid, and so has no cavity" {
+  var job = drawn(["F.", "c.", "ch", "ch", "ch"])
+  job.metal = Metal { ..each(pure, alloy), shrinkage: 0.05 }
+  (job.cooling.side, job.cooling.bottom, job.time.min_step) = (none, none, 0.1)
+  volumes = checked_cavities(job)
+  expect volumes[0].is_near(0.05 * pi, 1e-9) and volumes[1..] == [0.0, 0.0]
+}
