@@ -83,6 +83,11 @@ fn simulate_job(options: Options) {
   })
 
   Console.print("\n{picture.history_map(run)}\n\n{report.summary(run, ending)}")
+  if run.cavities is some(cavities) {
+    Console.print("\n{picture.cavity_map(run, cavities)}\n")
+    Console.print(report.cavity_lines(run.layout, cavities))
+  }
+
   if options.out is some(out) { io.save(out.path(), results.encode(run, ending, fronts)) }
   if ending is :stopped(_) {
     fail Failure { exit_code: exit_stopped, message: report.verdict(run, ending) }

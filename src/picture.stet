@@ -1,9 +1,15 @@
 // Sections through the axis, drawn in text.
+import ./cavities { Cavities }
 import ./grid { Grid }
 import ./report { decimal, mm }
 import ./simulation { Simulation }
 
 const pocket_mark: u8 = '@'
+const half_empty_mark: u8 = 'O'
+const partly_empty_mark: u8 = 'o'
+
+// A cell that's exactly half cavity may come out a little under, by rounding.
+const half = 0.5 - 1e-9
 
 // The picture fits a terminal of 80 columns.
 const max_half_width = 34
@@ -32,7 +38,7 @@ pub fn history_map(run: Simulation) -> Text {
     if time == 0.0 { '0' } else { '0' + u8((10.0 * time / latest).to_int_clamped(0, 9)) }
   })
 
-  var pockets = cell_marks(run, cell => if run.layout.roles[cell] is :feeder { 'F' } else { '#' })
+  var pockets = cell_marks(run, cell => part_mark(run, cell))
   for pocket in run.log.pockets {
     for cell in pocket.cells { pockets[cell] = pocket_mark }
   }
@@ -41,6 +47,27 @@ pub fn history_map(run: Simulation) -> Text {
     Left:  0-9 froze in that tenth of the first {decimal(latest, 2)} s   ~ not yet frozen
     Right: @ pocket when it formed   # casting   F feeder   . mold
     """
+}
+
+// Where shrinkage has left cavity.
+pub fn cavity_map(run: Simulation, cavities: Cavities) -> Text {
+  volumes = cavities.by_cell()
+  marks = cell_marks(run, cell => {
+    if volumes[cell] / run.layout.grid.volume(cell) >= half {
+      half_empty_mark
+    } else if volumes[cell] > 0.0 {
+      partly_empty_mark
+    } else {
+      part_mark(run, cell)
+    }
+  })
+
+  legend = "O half empty or more   o partly empty   # casting   F feeder   . mold"
+  section(run.layout.grid, marks, marks) + legend
+}
+
+fn part_mark(run: Simulation, cell: Size) -> u8 {
+  if run.layout.roles[cell] is :feeder { 'F' } else { '#' }
 }
 
 fn cell_marks(run: Simulation, metal_mark: fn(Size) -> u8) -> List<u8> {
@@ -85,11 +112,11 @@ fn band(index: Size, characters: Size, cells: Size) -> Band {
   Band { start, end: max(start + 1, (index + 1) * cells / characters) }
 }
 
-// A character shows its middle cell, except that no pocket is too small to be shown.
+// A character shows its middle cell, except that no pocket or cavity is too small to be shown.
 fn mark(grid: Grid, marks: [u8], rows: Band, columns: Band) -> Char {
-  for row in rows.start..rows.end {
-    if marks[row * grid.columns..][columns.start..columns.end].has(pocket_mark) {
-      return Char(pocket_mark)
+  for shown in [pocket_mark, half_empty_mark, partly_empty_mark] {
+    for row in rows.start..rows.end {
+      if marks[row * grid.columns..][columns.start..columns.end].has(shown) { return Char(shown) }
     }
   }
 

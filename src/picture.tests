@@ -37,3 +37,23 @@ test "a pocket of one cell shows on a fine grid" (cell: FineCell) {
   picture = section(Grid { radius: 1.0, height: 1.0, columns: 100, rows: 100 }, marks, marks)
   expect picture.count("@") == 2 and picture.lines().all(line => line.size <= 80)
 }
+
+test "a character shows the emptiest of its cells, however small" (cell: FineCell) {
+  grid = Grid { radius: 1.0, height: 1.0, columns: 100, rows: 100 }
+  var marks = List<u8>.filled(10_000, '#')
+  marks[cell] = partly_empty_mark
+  expect section(grid, marks, marks).count("o") == 2
+  marks = List<u8>.filled(10_000, partly_empty_mark)
+  marks[cell] = half_empty_mark
+  expect section(grid, marks, marks).count("O") == 2
+}
+
+test "a cell that's exactly half cavity is drawn as half empty, in both halves" {
+  // Each cell of a single row keeps its own shrinkage.
+  var job = drawn(["FCCC.s"])
+  (shrinkage, marks) = each((0.5, "O"), (0.4999, "o"))
+  (job.metal.shrinkage, job.time.min_step) = (shrinkage, each(0.1, 0.13, 0.17))
+  run = finished(job)
+  line = cavity_map(run, run.cavities else panic("expected cavities")).lines()[1]
+  expect line[8..] == ".....      {marks.repeat(23)}|{marks.repeat(23)}      ....."
+}

@@ -1,5 +1,6 @@
 // The lines that the engineer reads. Lengths are in millimeters, and volumes in cubic centimeters.
 import printf
+import ./cavities { Cavities, Cavity }
 import ./front { Front, last_to_freeze }
 import ./grid { Extent, Point }
 import ./job { Tolerances }
@@ -67,6 +68,33 @@ pub fn summary(run: Simulation, ending: Ending) -> Text {
   }
 
   lines.join("\n")
+}
+
+pub fn cavity_lines(layout: Layout, cavities: Cavities) -> Text {
+  volumes = cavities.by_cell()
+  parts = [Role.casting, Role.feeder].map(role => {
+    cells = layout.cells_where(cell => layout.roles[cell] == role)
+    "{cubic_cm(cells.sum(cell => volumes[cell]))} cm3 in the {role.name}"
+  })
+
+  pipe = Cavity(layout, cavities.pipe)
+  var lines: List<Text> = ["Cavities: {parts.join(", ")}.", "Pipe: {size_and_place(pipe)}."]
+  if pipe.in_casting > 0.0 {
+    lines.push("The pipe takes {cubic_cm(pipe.in_casting)} cm3 from the casting.")
+  } else if pipe.volume > 0.0 {
+    lines.push("The pipe stays in the feeder.")
+  }
+
+  for index, hollows in cavities.pockets {
+    lines.push("Cavity of pocket {index + 1}: {size_and_place(Cavity(layout, hollows))}.")
+  }
+
+  lines.join("\n")
+}
+
+fn size_and_place(cavity: Cavity) -> Text {
+  extent = cavity.extent else return "none"
+  "{cubic_cm(cavity.volume)} cm3, within {span(extent)}"
 }
 
 // Says in one line why the run ended.

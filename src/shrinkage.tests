@@ -1,0 +1,171 @@
+// Runs the real main on small jobs whose metal shrinks, and reads what it adds to the report.
+import server/scenarios { CommandResult, run_command, write_file }
+import ./main
+
+// A ring of metal at its melting point, with its sizes in centimeters.
+fn ring(material: Str, inner: Int, outer: Int, bottom: Int, top: Int) -> Text {
+  """
+    \{ "material": "{material}", "temperature": 660, "shape": \{ "cylinder": \{
+      "inner_radius": {inner}e-2, "radius": {outer}e-2, "bottom": {bottom}e-2, "top": {top}e-2 } } }
+    """
+}
+
+const cold = `{ "ambient": 110, "heat_transfer": 2000 }`
+
+// Cells are 2 cm wide and 1 cm tall. By default, it's a bar with its feeder on top, cooled from
+// below.
+data Case {
+  shrinkage: F64,
+  columns: Int = 1,
+  rows: Int = 4,
+  regions: List<Text> = [ring("casting", 0, 2, 0, 3), ring("feeder", 0, 2, 3, 4)],
+  cooling: Text = `"bottom": ` + cold,
+  end: Int = 600,
+  max_iterations: Int = 30,
+}
+
+fn Case.run(self, options: Str = "") -> CommandResult {
+  write_file(
+    "job.json",
+    """
+      \{
+        "grid": \{ "radius": {2 * @columns}e-2, "height": {@rows}e-2, "columns": {@columns}, "rows": {@rows} },
+        "metal": \{
+          "density": 2500, "latent_heat": 400000, "solidus": 660, "liquidus": 660,
+          "solid": \{ "specific_heat": 1000, "conductivity": 100 },
+          "liquid": \{ "specific_heat": 1000, "conductivity": 100 },
+          "shrinkage": {@shrinkage}
+        },
+        "regions": [{@regions.join(", ")}],
+        "cooling": \{ {@cooling} },
+        "time": \{ "end": {@end}, "report_every": 20, "min_step": 0.4, "max_step": 0.4 },
+        "tolerances": \{ "max_iterations": {@max_iterations} }
+      }
+      """,
+  )
+  run_command("job.json {options}")
+}
+
+// Expects the report of metal that doesn't shrink, then a drawing that's laid out like its last
+// one, and then the lines. `rows` is the right half of the drawing, with repeats left out.
+fn Case.expect_report(self, rows: List<Text>, lines: Str, exit_code: Int = 0) {
+  (plain, outcome) = (Case { ..self, shrinkage: 0.0 }.run(), @run())
+  expect outcome.exit_code == exit_code and outcome.stderr == plain.stderr
+  added = outcome.stdout.strip_prefix("{plain.stdout}\n") else panic("the earlier lines changed")
+  legend = "O half empty or more   o partly empty   # casting   F feeder   . mold\n\n"
+  (drawing, rest) = added.cut_text(legend)
+  expect rest == "{lines}\n"
+
+  history = plain.stdout.split_text("\n\n").get(2)?.cut_text("Left:").0 else panic("no drawing")
+  expect drawing.lines().map(line => line.first_bytes(8))
+    == history.lines().map(line => line.first_bytes(8))
+  expect drawing.lines().last() == history.lines().last()
+
+  var shown = List<Text>()
+  for line in drawing.lines() {
+    (left, some(right)) = line.cut('|') else continue
+    expect left[8..].trim_start().bytes.reversed() == right.bytes
+    shown.push(right.bytes.chunks_by(mark => mark).map(same => "{Char(same[0])}").join(""))
+  }
+
+  shown.dedup()
+  expect shown == rows
+}
+
+fn with_tool(scene: fn()) { scenarios.run(main.main, autostart: false, scene) }
+
+test "a feeder that's large enough holds all of the pipe" with scenarios {
+  with_tool(() => Case { shrinkage: 0.05 }.expect_report(["o", "#"], """
+    Cavities: 0.0 cm3 in the casting, 2.51 cm3 in the feeder.
+    Pipe: 2.51 cm3, within r 0.0 to 20.0, z 30.0 to 40.0 mm.
+    The pipe stays in the feeder.
+    """))
+}
+
+test "a feeder that holds too little lets the pipe into the casting" with scenarios {
+  with_tool(() => Case { shrinkage: 0.3 }.expect_report(["O", "o", "#"], """
+    Cavities: 2.51 cm3 in the casting, 12.6 cm3 in the feeder.
+    Pipe: 15.1 cm3, within r 0.0 to 20.0, z 20.0 to 40.0 mm.
+    The pipe takes 2.51 cm3 from the casting.
+    """))
+}
+
+test "a feeder that freezes early leaves a cavity at the top of the pocket" with scenarios {
+  cooling = `"top": { "ambient": 110, "heat_transfer": 900 }, "bottom": ` + cold
+  with_tool(() => Case { shrinkage: 0.05, cooling }.expect_report(["o", "#"], """
+    Cavities: 1.1 cm3 in the casting, 1.41 cm3 in the feeder.
+    Pipe: 1.41 cm3, within r 0.0 to 20.0, z 30.0 to 40.0 mm.
+    The pipe stays in the feeder.
+    Cavity of pocket 1: 1.1 cm3, within r 0.0 to 20.0, z 20.0 to 30.0 mm.
+    """))
+}
+
+test "metal doesn't run up from a feeder that's below the casting" with scenarios {
+  regions: List<Text> = [ring("feeder", 0, 2, 0, 1), ring("casting", 0, 2, 1, 4)]
+  with_tool(
+    () => Case { shrinkage: 0.05, regions, cooling: `"top": ` + cold }.expect_report(["o"], """
+      Cavities: 1.88 cm3 in the casting, 0.628 cm3 in the feeder.
+      Pipe: 2.51 cm3, within r 0.0 to 20.0, z 0.0 to 40.0 mm.
+      The pipe takes 1.88 cm3 from the casting.
+      """)
+  )
+}
+
+test "a run that reaches its end time shows what the top row has given so far" with scenarios {
+  regions: List<Text> = [ring("casting", 0, 4, 0, 2), ring("feeder", 0, 2, 1, 2)]
+  with_tool(
+    () => Case { shrinkage: 0.1, columns: 2, rows: 2, regions, end: 4 }.expect_report(
+      ["o", "#"],
+      """
+        Cavities: 1.68 cm3 in the casting, 0.559 cm3 in the feeder.
+        Pipe: 2.23 cm3, within r 0.0 to 40.0, z 10.0 to 20.0 mm.
+        The pipe takes 1.68 cm3 from the casting.
+        """,
+    )
+  )
+}
+
+const bar_and_ring = Case {
+  shrinkage: 0.06,
+  columns: 3,
+  rows: 3,
+  regions: [ring("casting", 0, 2, 0, 2), ring("feeder", 0, 2, 2, 3), ring("casting", 4, 6, 0, 2)],
+}
+
+test "a ring that was never fed leaves the shrinkage of all of its liquid" with scenarios {
+  with_tool(() => bar_and_ring.expect_report(["o", "# o", "# #"], """
+    Cavities: 7.54 cm3 in the casting, 2.26 cm3 in the feeder.
+    Pipe: 2.26 cm3, within r 0.0 to 20.0, z 20.0 to 30.0 mm.
+    The pipe stays in the feeder.
+    Cavity of pocket 1: 7.54 cm3, within r 40.0 to 60.0, z 10.0 to 20.0 mm.
+    """))
+}
+
+test "a run that stops shows the cavities of its accepted steps" with scenarios {
+  with_tool(
+    () => Case { shrinkage: 0.05, max_iterations: 1 }.expect_report(
+      ["o", "#"],
+      """
+        Cavities: 0.0 cm3 in the casting, 1.32 cm3 in the feeder.
+        Pipe: 1.32 cm3, within r 0.0 to 20.0, z 30.0 to 40.0 mm.
+        The pipe stays in the feeder.
+        """,
+      exit_code: 1,
+    )
+  )
+}
+
+test "if nothing freezes, the pipe and each pocket's cavity are empty" with scenarios {
+  with_tool(() => Case { ..bar_and_ring, cooling: "", end: 4 }.expect_report(["F", "# #"], """
+    Cavities: 0.0 cm3 in the casting, 0.0 cm3 in the feeder.
+    Pipe: none.
+    Cavity of pocket 1: none.
+    """))
+}
+
+test "a shrinkage of 1 is refused by name" with scenarios {
+  stderr = "moldfront: \"metal.shrinkage\": must be 0 or more, and below 1\n"
+  with_tool(() => {
+    expect Case { shrinkage: 1.0 }.run() == CommandResult { exit_code: 2, stderr }
+  })
+}
