@@ -152,7 +152,7 @@ test "--out saves what was reported" with scenarios {
     saved = saved_results()
     expect saved.ending == "frozen" and saved.steps.size == 28
     expect saved.fronts.map(front => front.points.size) == [0, 0, 1, 0]
-    expect saved.pockets is [pocket]
+    expect saved.pockets.map(each => each.cut_off.value) is [pocket]
       and pocket.time.is_near(6.125, 1e-9)
       and pocket.volume.is_near(15.708e-6, 1e-9)
     expect saved.cells.map(cell => cell.frozen_at?.round_to(2)) == [none, none, 11.06, 8.76]
@@ -173,8 +173,8 @@ test "each pocket is printed once, in order, and saved" with scenarios {
       "Pocket 2: cut off from the feeder at 6.125 s",
       "Pockets: 2.",
     ]
-    expect saved_results().pockets.map(pocket => "{pocket.cells} {pocket.was_fed}")
-      == ["[0] false", "[2] true"]
+    pockets = saved_results().pockets.map(saved => saved.cut_off.value)
+    expect pockets.map(pocket => "{pocket.cells} {pocket.was_fed}") == ["[0] false", "[2] true"]
   })
 }
 

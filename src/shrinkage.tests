@@ -1,6 +1,11 @@
-// Runs the real main on small jobs whose metal shrinks, and reads what it adds to the report.
-import server/scenarios { CommandResult, run_command, write_file }
+// Runs the real main on small jobs whose metal shrinks, and reads what it adds to the report and
+// the results.
+import json
+import math { pi }
+import server/scenarios { CommandResult, read_file, run_command, write_file }
+import ./grid { Extent }
 import ./main
+import ./results { Results }
 
 // A ring of metal at its melting point, with its sizes in centimeters.
 fn ring(material: Str, inner: Int, outer: Int, bottom: Int, top: Int) -> Text {
@@ -20,7 +25,7 @@ data Case {
   rows: Int = 4,
   regions: List<Text> = [ring("casting", 0, 2, 0, 3), ring("feeder", 0, 2, 3, 4)],
   cooling: Text = `"bottom": ` + cold,
-  end: Int = 600,
+  end: F64 = 600.0,
   max_iterations: Int = 30,
 }
 
@@ -114,7 +119,7 @@ test "metal doesn't run up from a feeder that's below the casting" with scenario
 test "a run that reaches its end time shows what the top row has given so far" with scenarios {
   regions: List<Text> = [ring("casting", 0, 4, 0, 2), ring("feeder", 0, 2, 1, 2)]
   with_tool(
-    () => Case { shrinkage: 0.1, columns: 2, rows: 2, regions, end: 4 }.expect_report(
+    () => Case { shrinkage: 0.1, columns: 2, rows: 2, regions, end: 4.0 }.expect_report(
       ["o", "#"],
       """
         Cavities: 1.68 cm3 in the casting, 0.559 cm3 in the feeder.
@@ -156,7 +161,7 @@ test "a run that stops shows the cavities of its accepted steps" with scenarios 
 }
 
 test "if nothing freezes, the pipe and each pocket's cavity are empty" with scenarios {
-  with_tool(() => Case { ..bar_and_ring, cooling: "", end: 4 }.expect_report(["F", "# #"], """
+  with_tool(() => Case { ..bar_and_ring, cooling: "", end: 4.0 }.expect_report(["F", "# #"], """
     Cavities: 0.0 cm3 in the casting, 0.0 cm3 in the feeder.
     Pipe: none.
     Cavity of pocket 1: none.
@@ -167,5 +172,55 @@ test "a shrinkage of 1 is refused by name" with scenarios {
   stderr = "moldfront: \"metal.shrinkage\": must be 0 or more, and below 1\n"
   with_tool(() => {
     expect Case { shrinkage: 1.0 }.run() == CommandResult { exit_code: 2, stderr }
+  })
+}
+
+fn Case.saved(self) -> Text {
+  _ = @run("--out out.json")
+  read_file("out.json") else panic("no results were saved")
+}
+
+test "--out saves the pipe, each pocket's cavity and each metal cell's" with scenarios {
+  with_tool(() => {
+    saved = json.decode<Results>(bar_and_ring.saved())
+    core = pi * 4e-6
+    pipe = saved.pipe else panic("expected a pipe")
+    expect pipe.volume.is_near(0.18 * core, 1e-15) and pipe.in_casting == 0.0
+    expect pipe.extent == Extent { inner_radius: 0.0, outer_radius: 0.02, bottom: 0.02, top: 0.03 }
+    cavity = saved.pockets[0].cavity else panic("expected a cavity")
+    expect cavity.volume.is_near(0.6 * core, 1e-15) and cavity.in_casting == cavity.volume
+    expect cavity.extent
+      == Extent { inner_radius: 0.04, outer_radius: 0.06, bottom: 0.01, top: 0.02 }
+    expect saved.cells.map(cell => cell.cavity.map(volume => (volume / core).round_to(9)))
+      == [0.0, none, 0.0, 0.0, none, 0.6, 0.18, none, none]
+  })
+}
+
+test "an empty cavity is saved with no extent, beside its pocket's other fields" with scenarios {
+  with_tool(() => {
+    saved = Case { ..bar_and_ring, cooling: "", end: 4.0 }.saved()
+    expect saved.contains(`"pipe":{"volume":0,"in_casting":0},"pockets":[{"time":0,`)
+    expect saved.contains(`"cells":[2,5],"cavity":{"volume":0,"in_casting":0}}],`)
+  })
+}
+
+test "metal that doesn't shrink prints and saves nothing about cavities" with scenarios {
+  with_tool(() => {
+    plain = Case { ..bar_and_ring, shrinkage: 0.0 }
+    expect plain.run().stdout.ends_with("of the latent heat.\n")
+    saved = plain.saved()
+    expect not saved.contains("pipe") and not saved.contains("cavity")
+  })
+}
+
+test "a stopped run saves the same cavities as one that ends at its last accepted step"
+    with scenarios {
+  with_tool(() => {
+    job = Case { shrinkage: 0.3, max_iterations: 1 }
+    stopped = json.decode<Results>(job.saved())
+    last = stopped.steps.last() else panic("expected some steps")
+    ended = json.decode<Results>(Case { ..job, end: last.end_time }.saved())
+    expect stopped.ending == "stopped" and ended.ending == "end_time"
+    expect stopped.pipe == ended.pipe and stopped.cells == ended.cells
   })
 }
