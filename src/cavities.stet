@@ -1,7 +1,7 @@
 // Follows a run's steps and its checks of the paths, to find the cavities that shrinkage leaves. It
 // only reads them, so it can't change the heat or the pockets.
 import ./crossings { Instant }
-import ./feeding { Hollows, Melt }
+import ./feeding { Hollows, Melt, Volume }
 import ./grid { Extent }
 import ./layout { Layout }
 import ./paths
@@ -25,7 +25,7 @@ pub type Cavities {
 
 pub fn Cavities.new(layout: Layout, log: PocketLog) -> Cavities {
   fractions = layout.start_enthalpy.map(enthalpy => layout.metal.liquid_fraction(enthalpy))
-  liquid = List.filled_by(fractions.size, cell => {
+  liquid = List<Volume>.filled_by(fractions.size, cell => {
     if log.liquid[cell] { layout.grid.volume(cell) * fractions[cell] } else { 0.0 }
   })
 

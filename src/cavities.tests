@@ -1,9 +1,12 @@
 import math { pi }
 import ./crossings { Span }
+import ./grid { Grid }
 import ./job { Cooling, Job, Timing }
 import ./materials { Metal }
 import ./samples { AnyMold, alloy, drawn, finished, pure, spray }
+import ./shapes { Cylinder }
 import ./simulation { Simulation }
+import ./stepper { Rejected }
 
 // The volume of a 1 cm cell at the axis. Those farther out have 3, 5 and 7 times as much.
 const core = pi * 1e-6
@@ -133,4 +136,19 @@ test "in any mold, shrinkage changes no heat, step, path or pocket" (mold: AnyMo
   expect run.log.pockets == plain.log.pockets and run.frozen_at == plain.frozen_at
   expect run.log.tracker.liquid == plain.log.tracker.liquid
   expect run.log.tracker.fed == plain.log.tracker.fed
+}
+
+test "a grid whose volumes overflow stops at its first step, with no cavity" {
+  var job = shrinking(["CF"], 0.1, Cooling {})
+  job.grid = Grid { radius: 2e200, height: 5e-324, columns: 2, rows: 2 }
+  for at, edit region in job.regions {
+    (inner_radius, radius) = (F64(at) * 1e200, F64(at + 1) * 1e200)
+    region.shape = :cylinder(Cylinder { inner_radius, radius, bottom: 0.0, top: 5e-324 })
+  }
+
+  var run = Simulation(job)
+  expect job.grid.volume(0).is_nan()
+  expect run.advance(1.0) fails Rejected { .. }
+  run.finish()
+  expect cavities_of(run).by_cell() == [0.0, 0.0, 0.0, 0.0]
 }

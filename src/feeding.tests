@@ -2,7 +2,7 @@ const everything = F64.infinity()
 
 // Freezes a body with a shrinkage of 0.2, so that 4 of solid loses 1. Returns each cell's liquid
 // and its cavity, which is none if it has no trace of one.
-fn frozen(rows: List<List<Size>>, liquid: List<F64>, growth: [F64]) -> List<(F64, F64?)> {
+fn frozen(rows: List<List<Size>>, liquid: List<Volume>, growth: [F64]) -> List<(F64, F64?)> {
   var melt = Melt(0.2, liquid), hollows = Hollows()
   melt.freeze(rows, edit hollows, cell => growth[cell])
   List.filled_by(liquid.size, cell => {
@@ -63,7 +63,7 @@ test "however a body freezes, it leaves the shrinkage of its liquid and no cell 
   turns: List<[Tenths; 6]>,
 ) {
   shrinkage = each(1e-12, 0.03, 0.5, 0.999999)
-  start = held.map(tenths => F64(tenths) / 10.0)
+  start = held.map(tenths => Volume(F64(tenths) / 10.0))
   rows: List<List<Size>> = [[0, 1], [2], [3, 4, 5]]
   var melt = Melt(shrinkage, start), hollows = Hollows()
   for growth in turns {

@@ -76,6 +76,10 @@ fn spread(
   }
 
   claim (old queue).is_prefix_of(queue)
+  claim every added in queue[(old queue).size..] {
+    added < open.size and open[added] and touches(columns, cell, added)
+  }
+
   claim if lists(old queue, old reached) { lists(queue, reached) }
 
   if cell % columns != 0 { visit(cell - 1, open, edit reached, edit queue) }
@@ -96,18 +100,40 @@ fn visit(cell: Size, open: [Bool], edit reached: List<Bool>, edit queue: List<Si
   }
 }
 
+// Whether the cells all have a path from one and the same cell.
+pub spec fn is_joined(columns: Int, open: [Bool], cells: [Size]) -> Bool {
+  any seed in 0..open.size {
+    every cell in cells { has_path(columns, open, [seed], cell) }
+  }
+}
+
 // Divides the open cells into bodies that are joined by faces. Each lists its cells in order.
 pub fn bodies(columns: Size, open: [Bool]) -> List<List<Size>> {
   require columns > 0
+  claim every body in result { is_joined(columns, open, body) }
 
   // One search serves for all of them, so that many small bodies cost no more than a large one.
   var reached = List.filled(open.size, false), found = List<List<Size>>()
   for seed in 0..open.size {
+    invariant reached.size == open.size
+    invariant every body in found { is_joined(columns, open, body) }
+
     if reached[seed] or not open[seed] { continue }
     var body = List<Size>(), done: Size = 0
+    proof path_begins(columns, open, [seed], seed)
     visit(seed, open, edit reached, edit body)
     while done < body.size {
-      spread(columns, body[done], open, edit reached, edit body)
+      invariant reached.size == open.size
+      invariant every cell in body { cell < open.size and has_path(columns, open, [seed], cell) }
+
+      next = body[done]
+      prove every cell in 0..open.size {
+        if open[cell] and touches(columns, next, cell) { has_path(columns, open, [seed], cell) }
+      } by {
+        path_extends(columns, open, [seed], next, cell)
+      }
+
+      spread(columns, next, open, edit reached, edit body)
       done += 1
     }
 
