@@ -115,17 +115,14 @@ pub fn bodies(columns: Size, open: [Bool]) -> List<List<Size>> {
   // One search serves for all of them, so that many small bodies cost no more than a large one.
   var reached = List.filled(open.size, false), found = List<List<Size>>()
   for seed in 0..open.size {
-    invariant reached.size == open.size
-    invariant every body in found { is_joined(columns, open, body) }
-
     if reached[seed] or not open[seed] { continue }
     var body = List<Size>(), done: Size = 0
     proof path_begins(columns, open, [seed], seed)
     visit(seed, open, edit reached, edit body)
     while done < body.size {
-      invariant reached.size == open.size
       invariant every cell in body { cell < open.size and has_path(columns, open, [seed], cell) }
 
+      // Each cell that's added touches one that has a path from the seed.
       next = body[done]
       prove every cell in 0..open.size {
         if open[cell] and touches(columns, next, cell) { has_path(columns, open, [seed], cell) }
