@@ -1,7 +1,8 @@
 # moldfront
 
 Simulates metal freezing in a round mold. It shows the solid front as it advances, where the casting
-freezes last, and each pocket of liquid that's cut off from the feeder.
+freezes last, each pocket of liquid that's cut off from the feeder, and the cavities that shrinkage
+leaves.
 
     stet build -o tmp/moldfront
     tmp/moldfront examples/wheel.json
@@ -30,6 +31,34 @@ report, and `--out` saves the pockets, fronts, accepted steps and final cells as
 | 101 | The report couldn't be printed, or the program has a bug |
 | 102 | Memory ran out, as it does if the grid is too large |
 
+## Shrinkage
+If `metal.shrinkage` is above 0, the report goes on, however the run ended, with a drawing of the
+cavities and their sizes. A character is `O` if any of its cells is at least half empty, and `o` if
+any is partly empty. The wheel's feeder is large enough, but its rim is cut off:
+
+    Cavities: 26.3 cm3 in the casting, 75.0 cm3 in the feeder.
+    Pipe: 75.0 cm3, within r 0.0 to 45.0, z 152.5 to 190.0 mm.
+    The pipe stays in the feeder.
+    Cavity of pocket 1: 26.3 cm3, within r 102.5 to 135.0, z 70.0 to 92.5 mm.
+
+A feeder that's too small gives a line such as "The pipe takes 2.51 cm3 from the casting." `--out`
+adds `pipe`, and a `cavity` for each pocket, with `volume`, `in_casting` and, unless it's empty,
+`extent`. Each metal cell gets its `cavity` too, in m³.
+
+1. A cell that starts above the cutoff holds its ring's volume times its liquid fraction as liquid.
+   Other cells hold none.
+2. While a cell holds liquid, its solid grows by its ring's volume times any fall of its liquid
+   fraction below its lowest so far. Each cm³ of solid uses 1 / (1 - shrinkage) cm³ of liquid.
+3. The loss is made up from the highest row above the cell that still holds liquid in its body, which
+   is the face-joined cells that count as liquid. That row's cells give in proportion to their liquid,
+   and what each gives becomes cavity in it. What no higher row can give is cavity in the freezing cell.
+4. When cells fall to the cutoff, the rest of their liquid freezes at once, lowest first, and is fed
+   in the same way before they leave their body.
+5. Melting gives no liquid back, and no cavity is refilled.
+6. Cavity that forms in a fed body is the pipe's. From the moment that a pocket is cut off until it's
+   fed again, cavity that forms in it is that pocket's. Its parts keep its number if it splits, and
+   pockets that melt together go on under the lowest number.
+
 ## The job file
 Start from a file in examples/. Units are SI (m, s, kg, J, W), with temperatures in °C, here and in
 the results. Heights are measured from the bottom of the grid. Defaults are in brackets.
@@ -38,6 +67,7 @@ the results. Heights are measured from the bottom of the grid. Defaults are in b
 |-|-|
 | `grid` | `radius` and `height`, divided evenly into `columns` and `rows` |
 | `metal` | `density`, `latent_heat`, `solidus`, `liquidus` (the same, for a pure metal), and the `specific_heat` and `conductivity` of the `solid` and the `liquid` |
+| `metal.shrinkage` | The share of its volume that liquid loses on freezing, which is 0 or more and below 1 [0] |
 | `mold_materials` | For each name, `density`, `specific_heat`, `conductivity`, and `contact_resistance` against the metal in m²K/W [0] |
 | `regions` | Each has a `material` (`casting`, `feeder` or a mold material), a starting `temperature` and a `shape`. Later ones cover earlier ones, and what's left is air |
 | a `shape` | A `cylinder` (`radius`, `inner_radius` [0], `bottom`, `top`), a `sphere` (`radius`, `center_height`), or a `polygon` of [radius, height] corners that's turned about the axis |
@@ -56,17 +86,21 @@ and if it still misses at `min_step`, the run stops. Paths to the feeder are che
 pass the cutoff within a step, so a pocket's time isn't rounded to a step's end.
 
 The tolerances say how well the grid's equations are solved, and not whether the grid is fine
-enough, so run again with more cells and a lower `max_step` to see that. The wheel takes about 1 s
-with 6,000 cells, and a minute with 100,000. Heat moves only by conduction: the liquid doesn't flow,
-and the feeder's level doesn't fall.
+enough, so run again with more cells and a lower `max_step` to see that. The wheel takes about 2 s
+with 6,000 cells, and 100 s with 100,000, a fifth of it for shrinkage. Heat moves only by conduction,
+and the liquid that feeds shrinkage carries none.
 
 ## Limits
+- A cell that shrinkage has emptied still conducts heat, gives up its latent heat and counts as liquid
+  for paths. So an empty feeder still counts as feeding, and a pocket may hold less liquid than its
+  report says.
 - Liquid that never had a path to the feeder is a pocket too. It's reported when it first appears, at
   the start or on melting, and is marked "never fed".
 - A pocket's volume is that of its cells' whole rings, though they may be partly frozen. The liquid
   that's left in them is given beside it.
 - Any liquid cell of the feeder counts as feeding the liquid that it's joined to, whatever its height,
-  and even under a frozen top. So a feeder that's wholly below its casting gives no pocket.
+  and even under a frozen top. So a feeder that's wholly below its casting gives no pocket, though
+  it makes up none of the casting's shrinkage.
 - A pocket's time is exact to within `pocket_time`, or rounding would break a wall that freezes evenly
   into false pockets. One that lasts for less may go unreported, so a casting that freezes in
   milliseconds needs a lower `pocket_time`. One that freezes slowly, or has a loose `residual`, needs
@@ -89,11 +123,14 @@ Proved, for every input:
   shrinks, splits or grows doesn't count as a new one.
 - The run's pockets are just those that the checks found, in order. However a run ends, the paths
   are checked for its final cells. The moments of the other checks are only tested.
-- A rejected step changes no cell, and adds no step, pocket or freezing time. A run stops at the
-  first one and only then, and that step was really tried and out of tolerance. That it couldn't have
-  been shortened is only tested.
+- A rejected step changes no cell, and adds no step, pocket, cavity or freezing time. A run stops at
+  the first one and only then, and that step was really tried and out of tolerance. That it couldn't
+  have been shortened is only tested.
 - The place that's named as the last to freeze has the latest freezing time in the casting or the
   feeder, and is named only once all of that part is solid. The times themselves are only tested.
+- The cells that are found as one body are all joined by liquid paths. Freezing a body changes no
+  liquid or cavity outside it, raises no cell's liquid and shrinks no cavity. That the right body is
+  frozen at the right moment is only tested.
 
 Checked at every step: its residual and the total energy error. It's proved that a step is kept only
 if both are within tolerance, when they're worked out from the enthalpies before and after it. That
@@ -110,5 +147,9 @@ Only tested:
   that steps do converge, how long they are, and when a run may end early.
 - A pocket's time, place and volume, and the grouping by `pocket_time`, by hand and against a separate
   model of whole runs on generated molds.
+- The cavities' sizes, places and owners, by hand and against a separate model of whole runs on
+  generated molds. That covers that metal never runs uphill, that the cavities add up to the shrinkage
+  times the liquid used, and that no cell loses more than it held. Also that shrinkage changes no
+  temperature, step, front or pocket.
 - Reading the job and drawing it on the grid, and all that's printed or saved, including the reason
   for a stop.
