@@ -1,12 +1,7 @@
 # Notes
 
 ## Open questions
-- **Does "Pipe: none." have a second line?** Here it doesn't, since there's no pipe to stay in the
-  feeder. The alternative is to follow it with "The pipe stays in the feeder."
-- **Who goes short when several cells of one row freeze together, and the rows above run dry?** Here
-  each gets the same share of its loss. The alternative is to feed them outward from the axis.
-- **Whose is the cavity if an old pocket melts into fed liquid just as that's cut off?** The whole
-  body is reported as a new pocket, so here it's that one's. The alternative is the old, lower number.
+None.
 
 ## Rules that must always hold
 1. I'm told of a pocket at the moment that it loses its last liquid path to the feeder: never while
@@ -24,6 +19,8 @@
 9. Metal never runs uphill or from one body to another, so a pocket that freezes alone leaves the
    shrinkage times the liquid that it held when it was cut off.
 10. Shrinkage changes no temperature, step, front or pocket.
+11. A job with no `changes` prints and saves just what it did before surfaces could have them.
+12. A change to one surface leaves the cooling of the other two as it was.
 
 ## Other rules
 - Liquid passes through a cell's faces, and never across a corner.
@@ -45,9 +42,12 @@
   exactly at its melting point is liquid.
 - "Froze last", the order of freezing and "solid %" go by the liquid fraction itself, down to 0. The
   front, the pockets and the fed and trapped volumes go by the cutoff.
-- A run ends early once all of the metal is solid and nothing is hot enough to melt it again.
+- A run ends early once all of the metal is solid and nothing is hot enough to melt it again. That
+  counts each surface's present `ambient` and those still to come before `time.end`, but no past one.
 - Steps aim to change no cell by more than 5 K or 0.2 in liquid fraction. Missing that aim never
-  stops a run. A step may be shorter than `min_step` in order to land on a report time.
+  stops a run. A step may be shorter than `min_step` in order to land on a report time or a change.
+- A step ends at each change of cooling, so a change takes effect at its `at` exactly, however briefly
+  it lasts.
 - `--out` is written once, whole, when the run ends or stops, so Ctrl-C or `| head` saves nothing.
   It may not name the job file. Its cells are numbered from 0, outward from the axis and then upward.
 - Shrinkage is worked out up to each step's end and each moment that cells pass the cutoff. Between
@@ -58,3 +58,8 @@
   their number.
 - Rounding doesn't decide a tie. A loss that's made up to within a billionth leaves no cavity lower
   down, and a cell that's within a billionth of half empty is drawn as `O`.
+- "Pipe: none." has no second line, since there's no pipe to stay in the feeder.
+- If several cells of one row freeze together and the rows above run dry, each gets the same share of
+  its loss.
+- If an old pocket melts into fed liquid just as that's cut off, the whole body is a new pocket, and
+  the cavity that then forms in it is the new pocket's.
