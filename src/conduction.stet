@@ -77,17 +77,18 @@ fn conductance(layout: Layout, enthalpy: [F64], cell: Size, face: Face) -> F64 {
 
 fn outlet(layout: Layout, enthalpy: F64, cooled: CooledFace) -> Outlet {
   material = layout.materials[cooled.cell] else panic("only a filled cell is cooled")
-  conductivity = material.conductivity(enthalpy, cooled.surface.ambient)
+  surface = layout.cooling.facing(cooled.face) else panic("an insulated face isn't cooled")
+  conductivity = material.conductivity(enthalpy, surface.ambient)
   area = cooled.share * layout.grid.area(cooled.cell, cooled.face)
 
   // This is for a square meter of the surface, which the whole of the face conducts to.
   resistance = cooled.share * layout.grid.distance_to(cooled.face) / conductivity
-  skin = skin_temperature(cooled.surface, material.temperature(enthalpy), resistance)
-  film = film_coefficient(cooled.surface, skin)
+  skin = skin_temperature(surface, material.temperature(enthalpy), resistance)
+  film = film_coefficient(surface, skin)
   Outlet {
     cell: cooled.cell,
     conductance: area * film / (1.0 + film * resistance),
-    ambient: cooled.surface.ambient,
+    ambient: surface.ambient,
   }
 }
 

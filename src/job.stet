@@ -1,6 +1,6 @@
 // The job file, which has all that the engineer supplies.
 import json { Json }
-import ./grid { Grid }
+import ./grid { Face, Grid }
 import ./materials { Metal, MoldMaterial }
 import ./quantities { Celsius, Fraction, NonNegative, Positive, ProperFraction }
 import ./shapes { Shape }
@@ -24,6 +24,16 @@ pub data Region { material: Text, temperature: Celsius, shape: Shape }
 // An exposed face is cooled according to the way that it looks. One that has none is insulated.
 pub data Cooling { top: Surface? = none, side: Surface? = none, bottom: Surface? = none }
 pub data Surface { ambient: Celsius, heat_transfer: NonNegative, emissivity: Fraction = 0.0 }
+
+pub fn Cooling.surfaces(self) -> List<Surface> { [@top, @side, @bottom].filter_map(each => each) }
+
+pub fn Cooling.facing(self, face: Face) -> read Surface? {
+  match face {
+    :inner | :outer => @side
+    :bottom => @bottom
+    :top => @top
+  }
+}
 
 pub data Timing {
   end: Positive,

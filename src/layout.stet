@@ -1,6 +1,6 @@
 // Draws a job's regions on its grid.
 import ./grid { Face, Grid }
-import ./job { InvalidJob, Job, Surface }
+import ./job { Cooling, InvalidJob, Job }
 import ./materials { Material, Metal }
 import ./paths { reachable }
 
@@ -14,7 +14,7 @@ pub table Role | is_metal: Bool {
 }
 
 // `share` is how much of the face's area counts, which is less than all of it on a slope.
-pub data CooledFace { cell: Size, face: Face, share: F64, surface: Surface }
+pub data CooledFace { cell: Size, face: Face, share: F64 }
 
 // The first four lists have an item for each cell.
 pub data Layout {
@@ -28,6 +28,7 @@ pub data Layout {
   contact_shares: Map<(Size, Face), F64>,
   grid: Grid,
   metal: Metal,
+  cooling: Cooling,
 }
 
 pub fn Layout.new(job: Job) -> Layout {
@@ -49,6 +50,7 @@ pub fn Layout.new(job: Job) -> Layout {
     contact_shares: Map(),
     grid: job.grid,
     metal: job.metal,
+    cooling: job.cooling,
   }
 
   // A later region covers an earlier one, so it gets the first choice of cells.
@@ -136,15 +138,9 @@ fn Layout.is_exposed(self, cell: Size, face: Face) -> Bool {
 fn Layout.cool_exposed_faces(edit self, job: Job) {
   for cell in @cells_where(each => @materials[each] is not none) {
     for face in Face.all {
-      cooled_by = match face {
-        :inner | :outer => job.cooling.side
-        :bottom => job.cooling.bottom
-        :top => job.cooling.top
-      }
-
-      if cooled_by is some(surface) and @is_exposed(cell, face) {
+      if @cooling.facing(face) is not none and @is_exposed(cell, face) {
         share = @surface_share(job, cell, face)
-        @cooled_faces.push(CooledFace { cell, face, share, surface })
+        @cooled_faces.push(CooledFace { cell, face, share })
       }
     }
   }

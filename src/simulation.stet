@@ -163,5 +163,5 @@ pub fn Simulation.is_frozen_for_good(self) -> Bool {
   if @metal_cells.any(cell => @frozen_at[cell] is none) { return false }
   solidus = @layout.metal.solidus
   hot_cells = @layout.cells_where(cell => @temperature(cell) is some(degrees) and degrees > solidus)
-  hot_cells.is_empty() and @layout.cooled_faces.all(cooled => cooled.surface.ambient <= solidus)
+  hot_cells.is_empty() and @layout.cooling.surfaces().all(surface => surface.ambient <= solidus)
 }
