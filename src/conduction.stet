@@ -10,12 +10,13 @@ const stefan_boltzmann = 5.670374419e-8
 pub data Network { columns: Size, outward: List<F64>, upward: List<F64>, outlets: List<Outlet> }
 pub data Outlet { cell: Size, conductance: F64, ambient: F64 }
 
-pub fn Network.new(layout: Layout, enthalpy: [F64]) -> Network {
+// The surfaces have the cooling that holds at `time`.
+pub fn Network.new(layout: Layout, enthalpy: [F64], time: F64) -> Network {
   Network {
     columns: layout.grid.columns,
     outward: List.filled_by(enthalpy.size, cell => conductance(layout, enthalpy, cell, :outer)),
     upward: List.filled_by(enthalpy.size, cell => conductance(layout, enthalpy, cell, :top)),
-    outlets: layout.cooled_faces.map(cooled => outlet(layout, enthalpy[cooled.cell], cooled)),
+    outlets: layout.cooled_faces.map(cooled => outlet(layout, enthalpy[cooled.cell], cooled, time)),
   }
 }
 
@@ -75,9 +76,10 @@ fn conductance(layout: Layout, enthalpy: [F64], cell: Size, face: Face) -> F64 {
   layout.grid.area(cell, face) / (near_half + contact + far_half)
 }
 
-fn outlet(layout: Layout, enthalpy: F64, cooled: CooledFace) -> Outlet {
+fn outlet(layout: Layout, enthalpy: F64, cooled: CooledFace, time: F64) -> Outlet {
   material = layout.materials[cooled.cell] else panic("only a filled cell is cooled")
-  surface = layout.cooling.facing(cooled.face) else panic("an insulated face isn't cooled")
+  surface =
+    layout.cooling.facing(cooled.face)?.at(time) else panic("an insulated face isn't cooled")
   conductivity = material.conductivity(enthalpy, surface.ambient)
   area = cooled.share * layout.grid.area(cooled.cell, cooled.face)
 

@@ -8,7 +8,7 @@ import ./shapes { Cylinder, Shape, Sphere }
 
 fn network_of(job: Job) -> Network {
   layout = Layout(job)
-  Network(layout, layout.start_enthalpy)
+  Network(layout, layout.start_enthalpy, 0.0)
 }
 
 test "contact resistance applies only between the metal and the mold" {
@@ -86,6 +86,6 @@ test "heat leaves any body through its true area, to within 2%" (body: Body, set
 
   layout = Layout(job)
   temperatures = layout.roles.map(role => if role == setting.role { 1.0 } else { 0.0 })
-  watts = -dot(Network(layout, layout.start_enthalpy).inflows(temperatures), temperatures)
+  watts = -dot(Network(layout, layout.start_enthalpy, 0.0).inflows(temperatures), temperatures)
   expect (watts / body.area()).is_near(1.0, 0.02)
 }

@@ -1,5 +1,5 @@
 // Takes one backward Euler step of the heat equation, by Newton's method on the cells' enthalpies.
-// Conductances are those at the start of the step.
+// Conductances and the cooling are those at `time`, which is the start of the step.
 import ./conduction { Network }
 import ./job { Tolerances }
 import ./layout { Layout }
@@ -21,18 +21,26 @@ pub fn Errors.are_within(self, tolerances: Tolerances) -> Bool {
   @residual <= tolerances.residual and @energy <= tolerances.energy
 }
 
-// These three say what a step's errors are, given only the heat before and after it. They're for
-// claims, so keep them apart from the solver's own sums.
-pub fn cell_residual(layout: Layout, start: Heat, end: Heat, seconds: F64, cell: Size) -> F64 {
+// These three say what a step's errors are, given only its times and the heat before and after it.
+// They're for claims, so keep them apart from the solver's own sums.
+pub fn cell_residual(
+  layout: Layout,
+  start: Heat,
+  end: Heat,
+  time: F64,
+  seconds: F64,
+  cell: Size,
+) -> F64 {
   material = layout.materials[cell] else return 0.0
-  inflow = Network(layout, start.enthalpy).inflows(temperatures_of(layout, end.enthalpy))[cell]
+  inflow =
+    Network(layout, start.enthalpy, time).inflows(temperatures_of(layout, end.enthalpy))[cell]
   volume = layout.grid.volume(cell)
   joules = inflow * seconds - volume * (end.enthalpy[cell] - start.enthalpy[cell])
   joules.abs() / (volume * material.heat_capacity())
 }
 
-pub fn total_lost(layout: Layout, start: Heat, end: Heat, seconds: F64) -> F64 {
-  watts = Network(layout, start.enthalpy).surface_loss(temperatures_of(layout, end.enthalpy))
+pub fn total_lost(layout: Layout, start: Heat, end: Heat, time: F64, seconds: F64) -> F64 {
+  watts = Network(layout, start.enthalpy, time).surface_loss(temperatures_of(layout, end.enthalpy))
   start.lost + watts * seconds
 }
 
@@ -43,21 +51,27 @@ pub fn total_energy_error(layout: Layout, end: Heat) -> F64 {
 pub data Attempt { heat: Heat, errors: Errors, iterations: Int }
 
 // Returns the last iteration whether or not it converged, for the caller to accept or reject.
-pub fn attempt_step(layout: Layout, start: Heat, seconds: F64, tolerances: Tolerances) -> Attempt {
+pub fn attempt_step(
+  layout: Layout,
+  start: Heat,
+  time: F64,
+  seconds: F64,
+  tolerances: Tolerances,
+) -> Attempt {
   claim result.heat.enthalpy.size == start.enthalpy.size
 
   // The errors are those of the heat that's returned.
-  claim identical(result.heat.lost, total_lost(layout, start, result.heat, seconds))
+  claim identical(result.heat.lost, total_lost(layout, start, result.heat, time, seconds))
   claim identical(result.errors.energy, total_energy_error(layout, result.heat))
   claim result.errors.residual.is_nan() or every cell in 0..layout.materials.size {
-    cell_residual(layout, start, result.heat, seconds, cell) <= result.errors.residual
+    cell_residual(layout, start, result.heat, time, seconds, cell) <= result.errors.residual
   }
 
   equations = Equations {
     layout,
     start,
     seconds,
-    network: Network(layout, start.enthalpy),
+    network: Network(layout, start.enthalpy, time),
     volumes: volumes_of(layout, start.enthalpy.size),
   }
 

@@ -4,7 +4,8 @@ import ./samples { alloy, drawn, pure, spray }
 
 fn first_step(job: Job, seconds: F64) -> Attempt {
   layout = Layout(job)
-  attempt_step(layout, Heat { enthalpy: layout.start_enthalpy, lost: 0.0 }, seconds, job.tolerances)
+  start = Heat { enthalpy: layout.start_enthalpy, lost: 0.0 }
+  attempt_step(layout, start, 0.0, seconds, job.tolerances)
 }
 
 test "a step into freezing matches a heat balance worked by hand" {

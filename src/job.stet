@@ -23,9 +23,47 @@ pub data Region { material: Text, temperature: Celsius, shape: Shape }
 
 // An exposed face is cooled according to the way that it looks. One that has none is insulated.
 pub data Cooling { top: Surface? = none, side: Surface? = none, bottom: Surface? = none }
-pub data Surface { ambient: Celsius, heat_transfer: NonNegative, emissivity: Fraction = 0.0 }
 
-pub fn Cooling.surfaces(self) -> List<Surface> { [@top, @side, @bottom].filter_map(each => each) }
+// A surface has its own values until its first change.
+pub data Surface {
+  ambient: Celsius,
+  heat_transfer: NonNegative,
+  emissivity: Fraction = 0.0,
+  changes: Changes = [],
+}
+
+// All of a surface's values, from `at` until its next change.
+pub data Change {
+  at: Positive,
+  ambient: Celsius,
+  heat_transfer: NonNegative,
+  emissivity: Fraction = 0.0,
+}
+
+pub type Changes = List<Change> where is_in_order(it), "must have each at above the one before it"
+
+fn is_in_order(changes: [Change]) -> Bool {
+  every index in 1..changes.size { changes[index - 1].at < changes[index].at }
+}
+
+// How many of the changes have taken effect by this time.
+fn Surface.changes_made(self, time: F64) -> Size {
+  @changes.partition_point(change => change.at <= time)
+}
+
+// The values that hold at this time, as a surface that never changes.
+pub fn Surface.at(self, time: F64) -> Surface {
+  (ambient, heat_transfer, emissivity) = match @changes[..@changes_made(time)].last() {
+    some(latest) => (latest.ambient, latest.heat_transfer, latest.emissivity)
+    none => (@ambient, @heat_transfer, @emissivity)
+  }
+
+  Surface { ambient, heat_transfer, emissivity }
+}
+
+pub fn Cooling.surfaces(self) -> List<read Surface> {
+  [Face.top, Face.outer, Face.bottom].filter_map(face => @facing(face))
+}
 
 pub fn Cooling.facing(self, face: Face) -> read Surface? {
   match face {
@@ -33,6 +71,16 @@ pub fn Cooling.facing(self, face: Face) -> read Surface? {
     :bottom => @bottom
     :top => @top
   }
+}
+
+// The time of the first change to any surface after `time`, or `until` if that's sooner.
+pub fn Cooling.steady_until(self, time: F64, until: F64) -> F64 {
+  var end = until
+  for surface in @surfaces() {
+    if surface.changes.get(surface.changes_made(time)) is some(next) { end = min(end, next.at) }
+  }
+
+  end
 }
 
 pub data Timing {

@@ -44,6 +44,48 @@ test "shrinkage is 0 unless it's given, and has to be 0 or more and below 1" {
   expect refusal(given, `"shrinkage": ` + each("null", `"NaN"`)).contains("metal.shrinkage")
 }
 
+const open_top = `"heat_transfer": 12,`
+
+fn with_changes(changes: Str) -> Text { "{open_top} \"changes\": [{changes}]," }
+fn refusal_of_changes(changes: Str) -> Text { refusal(open_top, with_changes(changes)) }
+fn cover_at(at: Str) -> Text { `{ "ambient": 25, "heat_transfer": 5, "at": ` + "{at} }" }
+
+test "each change has to be after 0, and after the one before it" {
+  expect refusal_of_changes(each("", cover_at("1e-9"), cover_at("1e9"))) == "accepted"
+  expect refusal_of_changes(cover_at(each("0", "-1")))
+    == `"cooling.top.changes[0].at": must be above 0`
+  expect refusal_of_changes(["1", "9", each("9", "8")].map(at => cover_at(at)).join(", "))
+    == `"cooling.top.changes": must have each at above the one before it`
+}
+
+test "a change has a surface's fields and ranges, and no changes of its own" {
+  (fields, complaint) = each(
+    (`"ambient": 25, "heat_transfer": 5`, "cooling.top.changes[0].at"),
+    (`"at": "NaN", "ambient": 25, "heat_transfer": 5`, "cooling.top.changes[0].at"),
+    (`"at": 9, "heat_transfer": 5`, "cooling.top.changes[0].ambient"),
+    (`"at": 9, "ambient": 25`, "cooling.top.changes[0].heat_transfer"),
+    (`"at": 9, "ambient": -274, "heat_transfer": 5`, "must be -273.15 or more"),
+    (`"at": 9, "ambient": 25, "heat_transfer": -1`, "must be 0 or more"),
+    (`"at": 9, "ambient": 25, "heat_transfer": 5, "emissivity": 2`, "must be from 0 to 1"),
+    (
+      `"at": 9, "ambient": 25, "heat_transfer": 5, "changes": []`,
+      `changes[0]": line 27: the name at column 108 isn't allowed`,
+    ),
+  )
+  expect refusal_of_changes("\{ {fields} }").contains(complaint)
+}
+
+test "a surface has each change's values from its time on, and carries nothing over" {
+  spray = `{ "at": 100, "ambient": 15, "heat_transfer": 900, "emissivity": 0.5 }`
+  job = parse(wheel.utf8_lossy().replace(open_top, with_changes("{cover_at("90")}, {spray}")))
+  top = job.cooling.top else panic("no top was read")
+  expect top.at(each(0.0, 89.999))
+    == Surface { ambient: 25.0, heat_transfer: 12.0, emissivity: 0.8 }
+  expect top.at(each(90.0, 99.999)) == Surface { ambient: 25.0, heat_transfer: 5.0 }
+  expect top.at(each(100.0, 1e9))
+    == Surface { ambient: 15.0, heat_transfer: 900.0, emissivity: 0.5 }
+}
+
 test "a field or a mold material that's given twice is refused" {
   expect refusal("7400", `7400, "density": 7000`) == `"metal.density": appears twice`
   expect refusal(`"sleeve": {`, `"sand": {`).contains("appears twice")

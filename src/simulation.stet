@@ -85,8 +85,14 @@ pub fn Simulation.advance(edit self, until: F64) {
   claim identical(@stepper.tolerances, old @stepper.tolerances)
   claim if succeeds {
     every cell in 0..@layout.materials.size {
-      cell_residual(@layout, old @stepper.heat, @stepper.heat, @time() - old @time(), cell)
-        <= @stepper.tolerances.residual
+      cell_residual(
+        @layout,
+        old @stepper.heat,
+        @stepper.heat,
+        old @time(),
+        @time() - old @time(),
+        cell,
+      ) <= @stepper.tolerances.residual
     }
   }
 

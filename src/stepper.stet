@@ -34,7 +34,7 @@ pub fn Stepper.new(layout: Layout, timing: Timing, tolerances: Tolerances) -> St
   Stepper { tolerances, time: 0.0, heat, steps: [], timing, planned_seconds }
 }
 
-// Takes one step, which ends no later than `until`.
+// Takes one step, which ends no later than `until` or the next change of cooling.
 pub fn Stepper.advance(edit self, layout: Layout, until: F64) {
   require @time < until
   claim identical(@tolerances, old @tolerances)
@@ -44,12 +44,13 @@ pub fn Stepper.advance(edit self, layout: Layout, until: F64) {
   // The heat that's kept is within both tolerances, for the time that has really gone by.
   claim if succeeds {
     every cell in 0..layout.materials.size {
-      cell_residual(layout, old @heat, @heat, @time - old @time, cell) <= @tolerances.residual
+      cell_residual(layout, old @heat, @heat, old @time, @time - old @time, cell)
+        <= @tolerances.residual
     }
   }
 
   claim if succeeds {
-    identical(@heat.lost, total_lost(layout, old @heat, @heat, @time - old @time))
+    identical(@heat.lost, total_lost(layout, old @heat, @heat, old @time, @time - old @time))
       and total_energy_error(layout, @heat) <= @tolerances.energy
   }
 
@@ -57,7 +58,7 @@ pub fn Stepper.advance(edit self, layout: Layout, until: F64) {
   claim if fails Rejected(rejected) {
     identical(
       rejected.step.errors,
-      attempt_step(layout, @heat, rejected.step.seconds, @tolerances).errors,
+      attempt_step(layout, @heat, @time, rejected.step.seconds, @tolerances).errors,
     )
       and not (rejected.step.errors.residual <= @tolerances.residual
         and rejected.step.errors.energy <= @tolerances.energy)
@@ -66,11 +67,12 @@ pub fn Stepper.advance(edit self, layout: Layout, until: F64) {
   // A rejected step leaves no trace.
   claim if fails { identical(self, old self) }
 
+  latest_end = layout.cooling.steady_until(@time, until)
   var planned = @planned_seconds
   loop {
-    end_time = step_end(@time, planned, until)
+    end_time = step_end(@time, planned, latest_end)
     seconds = end_time - @time
-    attempt = attempt_step(layout, @heat, seconds, @tolerances)
+    attempt = attempt_step(layout, @heat, @time, seconds, @tolerances)
     step = Step { end_time, seconds, iterations: attempt.iterations, errors: attempt.errors }
     can_shorten = min(planned, seconds) > @timing.min_step
     if not step.errors.are_within(@tolerances) {

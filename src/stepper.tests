@@ -1,6 +1,6 @@
 import math { pi }
-import ./job { Cooling, Job }
-import ./samples { alloy, drawn, pure }
+import ./job { Change, Cooling, Job, Surface }
+import ./samples { alloy, drawn, pure, spray }
 
 const cup = ["FFs.", "CCss", "CCCs", "iiis"]
 
@@ -44,6 +44,22 @@ test "steps of a fixed length land on the time that was asked for" {
   stepper = run_until(job, 3.0)
   expect stepper.time == 3.0 and stepper.steps.size == 30
   expect step_end(1e12, 1e-9, 2e12) > 1e12
+}
+
+// Both cells stay at the melting point, so the spray takes heat at a steady rate.
+test "a spray cools for just as long as it's on, even if that's less than min_step" {
+  (on, off) = each((0.3, 2.6), (1.25, 1.251), (1e-9, 1.0), (2.0, 2.0 + 1e-15))
+  var job = drawn(["F", "C"])
+  for edit region in job.regions { region.temperature = 660.0 }
+  job.metal.solid = job.metal.liquid
+  (job.time.min_step, job.time.max_step) = (1.0, 1.0)
+  changes = [
+    Change { at: on, ambient: 20.0, heat_transfer: 2000.0 },
+    Change { at: off, ambient: 20.0, heat_transfer: 0.0 },
+  ]
+  job.cooling = Cooling { bottom: Surface { ..spray, heat_transfer: 0.0, changes } }
+  watts = 1e-4 * pi * 640.0 / (1.0 / 2000.0 + 0.005 / 100.0)
+  expect (run_until(job, 4.0).heat.lost / (watts * (off - on))).is_near(1.0, 1e-9)
 }
 
 test "a step that doesn't converge is retried shorter, and rejected if it can't be" {
