@@ -61,6 +61,12 @@ pub fn Surface.at(self, time: F64) -> Surface {
   Surface { ambient, heat_transfer, emissivity }
 }
 
+// Whether the ambient is no hotter than `degrees`, both at this time and after each later change.
+pub fn Surface.stays_at_or_below(self, degrees: F64, time: F64) -> Bool {
+  to_come = @changes[@changes_made(time)..]
+  @at(time).ambient <= degrees and to_come.all(change => change.ambient <= degrees)
+}
+
 pub fn Cooling.surfaces(self) -> List<read Surface> {
   [Face.top, Face.outer, Face.bottom].filter_map(face => @facing(face))
 }
@@ -81,6 +87,15 @@ pub fn Cooling.steady_until(self, time: F64, until: F64) -> F64 {
   }
 
   end
+}
+
+// Leaves out the changes that come at or after `end`.
+pub fn Cooling.before(self, end: F64) -> Cooling {
+  Cooling { top: @top?.before(end), side: @side?.before(end), bottom: @bottom?.before(end) }
+}
+
+fn Surface.before(self, end: F64) -> Surface {
+  Surface { ..self, changes: @changes.filter(change => change.at < end) }
 }
 
 pub data Timing {

@@ -28,7 +28,7 @@ pub data Layout {
   contact_shares: Map<(Size, Face), F64>,
   grid: Grid,
   metal: Metal,
-  cooling: Cooling,
+  cooling: Cooling,  // This has only the changes that come before the end time.
 }
 
 pub fn Layout.new(job: Job) -> Layout {
@@ -50,7 +50,7 @@ pub fn Layout.new(job: Job) -> Layout {
     contact_shares: Map(),
     grid: job.grid,
     metal: job.metal,
-    cooling: job.cooling,
+    cooling: job.cooling.before(job.time.end),
   }
 
   // A later region covers an earlier one, so it gets the first choice of cells.

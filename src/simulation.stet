@@ -160,7 +160,7 @@ pub fn Simulation.ending(self, end_time: F64) -> Ending? {
   if @is_frozen_for_good() { :frozen } else if @time() >= end_time { :end_time } else { none }
 }
 
-// Whether all of the metal is solid, and nothing is hot enough to melt it again.
+// Whether all of the metal is solid, and nothing is or will be hot enough to melt it again.
 pub fn Simulation.is_frozen_for_good(self) -> Bool {
   claim if result {
     every cell in @metal_cells { not (@stepper.heat.enthalpy[cell] > 0.0) }
@@ -169,5 +169,6 @@ pub fn Simulation.is_frozen_for_good(self) -> Bool {
   if @metal_cells.any(cell => @frozen_at[cell] is none) { return false }
   solidus = @layout.metal.solidus
   hot_cells = @layout.cells_where(cell => @temperature(cell) is some(degrees) and degrees > solidus)
-  hot_cells.is_empty() and @layout.cooling.surfaces().all(surface => surface.ambient <= solidus)
+  hot_cells.is_empty()
+    and @layout.cooling.surfaces().all(surface => surface.stays_at_or_below(solidus, @time()))
 }

@@ -1,6 +1,6 @@
 import math { pi }
 import ./grid { Extent }
-import ./job { Cooling, Surface, Timing }
+import ./job { Change, Cooling, Surface, Timing }
 import ./pocket_log { Pocket }
 import ./samples { AnyMold, alloy, drawn, finished, pure, spray }
 
@@ -137,6 +137,41 @@ test "solid metal isn't taken for finished while anything is above its solidus" 
 
   job.regions[1].temperature = degrees
   expect Simulation(job).is_frozen_for_good() == is_over
+}
+
+// The spray freezes all of the metal within 30 s.
+fn sprayed_bar(take changes: List<Change>) -> Job {
+  var job = Job { ..drawn(["F", "C"]), cooling: Cooling { top: Surface { ..spray, changes } } }
+  job.time.end = 300.0
+  job
+}
+
+fn ambient_from(at: F64, ambient: F64) -> Change { Change { at, ambient, heat_transfer: 2000.0 } }
+
+test "solid metal isn't taken for finished while a furnace is still to come" {
+  run = finished(sprayed_bar([ambient_from(50.0, 30.0), ambient_from(60.0, 900.0)]))
+  expect run.ending(300.0) == :end_time and run.frozen_at == [none, none]
+}
+
+test "a run ends early once its last furnace is over" {
+  run = finished(sprayed_bar([ambient_from(60.0, 900.0), ambient_from(200.0, 20.0)]))
+  expect run.time() < 250.0 and run.frozen_at.all(time => time is some(at) and at > 200.0)
+
+  var job = sprayed_bar([])
+  job.cooling.top = Surface { ..spray, ambient: 900.0, changes: [ambient_from(5.0, 20.0)] }
+  expect finished(job).time() < 50.0
+}
+
+test "a change that can't melt the metal, or comes too late to, doesn't keep a run going" {
+  change = each(ambient_from(60.0, 660.0), ambient_from(300.0, 900.0), ambient_from(1e9, 900.0))
+  expect finished(sprayed_bar([change])).stepper.steps == finished(sprayed_bar([])).stepper.steps
+}
+
+test "a furnace at the end time doesn't count against metal that froze in the last step" {
+  var job = sprayed_bar([ambient_from(100.0, 900.0)])
+  job.time = Timing { end: 100.0, report_every: 100.0, min_step: 100.0, max_step: 100.0 }
+  run = finished(job)
+  expect run.time() == 100.0 and run.ending(100.0) == :frozen
 }
 
 test "in any mold, the pockets of each step agree with its liquid fractions" (mold: AnyMold) {
