@@ -7,7 +7,7 @@ import ./materials { Metal }
 import ./pocket_model {
   Expected, Frame, Grouping, bodies, expected_pockets, flips, frame_of, melted_at,
 }
-import ./samples { AnyMold, alloy, drawn, pure }
+import ./samples { AnyChanges, AnyMold, alloy, drawn, pure }
 import ./simulation { Simulation }
 
 // An owner is 0 for the pipe, or a pocket's number. `cavity` is by owner, and then by cell.
@@ -192,6 +192,19 @@ test "in any mold, the cavities are those of the model" (
   job.tolerances.pocket_time = grouping.seconds
   job.time.min_step = if is_coarse { 1.0 } else { 0.2 }
   job.time.end = if ends_early { 2.3 } else { 12.0 }
+  _ = checked_cavities(job)
+}
+
+test "however the cooling changes, the cavities are those of the model" (
+  mold: AnyMold,
+  changes: AnyChanges,
+  shrinkage: Shrinkage,
+  grouping: Grouping,
+) {
+  var job = changes.added_to(mold.job())
+  job.metal.shrinkage = shrinkage.share
+  job.tolerances.pocket_time = grouping.seconds
+  (job.time.end, job.time.min_step) = (12.0, 0.3)
   _ = checked_cavities(job)
 }
 

@@ -1,9 +1,9 @@
 import math { dot, pi }
-import ./grid { Grid }
-import ./job { Cooling, Job }
+import ./grid { Face, Grid }
+import ./job { Change, Cooling, Job }
 import ./layout { Role }
 import ./materials { MoldMaterial }
-import ./samples { drawn, iron, region_of, sand }
+import ./samples { drawn, iron, region_of, sand, spray }
 import ./shapes { Cylinder, Shape, Sphere }
 
 fn network_of(job: Job) -> Network {
@@ -33,6 +33,23 @@ test "a face radiates by the fourth power of its own temperature" {
   flux = network.surface_loss([700.0, 700.0]) / (1e-4 * pi)
   skin = 973.15 - flux * 0.005 / 100.0
   expect flux.is_near(0.5 * 5.670374e-8 * (skin.powi(4) - (sky.ambient + 273.15).powi(4)), 0.1)
+}
+
+test "a change to one surface leaves the other two as they were" {
+  covered = Surface { ..spray, changes: [Change { at: 5.0, ambient: 90.0, heat_transfer: 1.0 }] }
+  var job = drawn([".F.", "CCs", ".Ci"])
+  plain = network_of(job)
+  (cooling, faces): (Cooling, List<Face>) = each(
+    (Cooling { ..job.cooling, top: covered }, [Face.top]),
+    (Cooling { ..job.cooling, side: covered }, [Face.inner, Face.outer]),
+    (Cooling { ..job.cooling, bottom: covered }, [Face.bottom]),
+  )
+  layout = Layout(Job { ..job, cooling })
+  expect Network(layout, layout.start_enthalpy, 4.9) == plain
+  later = Network(layout, layout.start_enthalpy, 5.0)
+  for index, cooled in layout.cooled_faces {
+    expect (later.outlets[index] != plain.outlets[index]) == faces.has(cooled.face)
+  }
 }
 
 type Millimeters = Int where 25 <= it <= 60

@@ -2,10 +2,10 @@
 // kept. It shares no arithmetic with the program, and has to stay that way.
 import math { pi }
 import ./heat { Errors }
-import ./job { Job, Surface, Tolerances }
+import ./job { Change, Job, Surface, Tolerances }
 import ./layout { Layout }
 import ./materials { Material, Metal }
-import ./samples { AnyMold, alloy, drawn, pure, spray }
+import ./samples { AnyChanges, AnyMold, alloy, drawn, pure, spray }
 import ./simulation { Simulation }
 
 // The side of a drawn cell.
@@ -68,11 +68,33 @@ fn film(surface: Surface, center: F64, resistance: F64) -> F64 {
   coefficient
 }
 
+// The values that a surface has throughout a step, which no change may fall within.
+fn during(surface: Surface, began: F64, ended: F64) -> Surface {
+  var values = copy surface
+  for change in surface.changes {
+    expect change.at <= began or change.at >= ended
+    if change.at >= ended { continue }
+    values.ambient = change.ambient
+    values.heat_transfer = change.heat_transfer
+    values.emissivity = change.emissivity
+  }
+
+  values
+}
+
 // What a run has kept after one step, and the joules that have left it by the model's count.
-type Books { job: Job, layout: Layout, before: List<F64>, after: List<F64>, lost: F64 }
+type Books {
+  job: Job,
+  layout: Layout,
+  before: List<F64>,
+  after: List<F64>,
+  began: F64,
+  ended: F64,
+  lost: F64,
+}
 
 // The watts that enter a cell through the face that's `out` columns and `up` rows away.
-fn Books.inflow(edit self, cell: Size, material: Material, out: Int, up: Int, seconds: F64) -> F64 {
+fn Books.inflow(edit self, cell: Size, material: Material, out: Int, up: Int) -> F64 {
   (columns, rows) = (@job.grid.columns, @job.grid.rows)
   (column, row) = (cell % columns + out, cell / columns + up)
   area = side * 2.0 * pi * side * (F64(cell % columns) + 0.5 + 0.5 * F64(out))
@@ -91,14 +113,15 @@ fn Books.inflow(edit self, cell: Size, material: Material, out: Int, up: Int, se
 
   cooling = @job.cooling
   facing = if up > 0 { cooling.top } else if up < 0 { cooling.bottom } else { cooling.side }
-  surface = facing else return 0.0
+  surface = during(facing else return 0.0, @began, @ended)
   resistance = half_resistance(material, @before[cell], surface.ambient)
   watts = area * (surface.ambient - now) / (resistance + 1.0 / film(surface, was, resistance))
-  @lost -= watts * seconds
+  @lost -= watts * (@ended - @began)
   watts
 }
 
-fn Books.errors_after(edit self, enthalpy: [F64], seconds: F64) -> Errors {
+fn Books.errors_after(edit self, enthalpy: [F64], time: F64) -> Errors {
+  @began = replace(edit @ended, time)
   @before = replace(edit @after, copy enthalpy)
   var residual = 0.0, gained = 0.0, latent = 0.0
   for cell in 0..enthalpy.size {
@@ -106,7 +129,7 @@ fn Books.errors_after(edit self, enthalpy: [F64], seconds: F64) -> Errors {
     volume = side * side * 2.0 * pi * side * (F64(cell % @job.grid.columns) + 0.5)
     var joules = volume * (@before[cell] - @after[cell])
     for (out, up) in [(1, 0), (-1, 0), (0, 1), (0, -1)] {
-      joules += seconds * @inflow(cell, material, out, up, seconds)
+      joules += (@ended - @began) * @inflow(cell, material, out, up)
     }
 
     residual = max(residual, joules.abs() / volume / solid_capacity(material))
@@ -121,11 +144,19 @@ fn Books.errors_after(edit self, enthalpy: [F64], seconds: F64) -> Errors {
 fn checked_errors(job: Job, rounding: Errors) -> List<Errors> {
   var run = Simulation(job)
   start = copy run.layout.start_enthalpy
-  var books = Books { job, layout: run.layout, before: start, after: start, lost: 0.0 }
+  var books = Books {
+    job,
+    layout: run.layout,
+    before: start,
+    after: start,
+    began: 0.0,
+    ended: 0.0,
+    lost: 0.0,
+  }
+
   while run.time() < job.time.end {
-    began = run.time()
     run.advance(job.time.end) catch _ { break }
-    errors = books.errors_after(run.stepper.heat.enthalpy, run.time() - began)
+    errors = books.errors_after(run.stepper.heat.enthalpy, run.time())
     expect errors.residual <= job.tolerances.residual + rounding.residual
     expect errors.energy <= job.tolerances.energy + rounding.energy
     expect run.stepper.steps.last() is some(step)
@@ -159,6 +190,16 @@ test "in any mold, the heat that's kept is within tolerance" (mold: AnyMold, eff
   _ = checked_errors(job, last_digits)
 }
 
+test "however its cooling changes, the heat that's kept is within tolerance" (
+  mold: AnyMold,
+  changes: AnyChanges,
+  effort: Effort,
+) {
+  var job = Job { ..changes.added_to(mold.job()), tolerances: effort.tolerances() }
+  (job.time.end, job.time.min_step) = (8.0, 0.2)
+  _ = checked_errors(job, last_digits)
+}
+
 const cup = ["FFs.", "CCss", ".CCs", "iiis"]
 
 test "errors that are far from 0 are recorded as they are" {
@@ -174,5 +215,14 @@ test "a mold that radiates is within tolerance too" {
   job.time.end = 30.0
 
   // The program finds a surface's temperature only to about 2e-5 K.
+  expect checked_errors(job, Errors { residual: 1e-6, energy: 1e-8 }).size > 30
+}
+
+test "so is one that's covered, and then radiates again" {
+  var job = Job { ..drawn(cup), metal: each(pure, alloy) }
+  cover = Change { at: 4.3, ambient: 20.0, heat_transfer: 5.0 }
+  changes = [cover, Change { ..cover, at: 11.7, emissivity: 0.5 }]
+  job.cooling.top = Surface { ..spray, heat_transfer: 10.0, emissivity: 0.8, changes }
+  job.time.end = 30.0
   expect checked_errors(job, Errors { residual: 1e-6, energy: 1e-8 }).size > 30
 }

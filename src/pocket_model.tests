@@ -3,7 +3,7 @@
 import math { pi }
 import ./job { Job }
 import ./pocket_log { Pocket }
-import ./samples { AnyMold, alloy, drawn, pure }
+import ./samples { AnyChanges, AnyMold, alloy, drawn, pure }
 import ./simulation { Simulation }
 
 // `melted` is each cell's enthalpy as a share of what melts the metal, and -1 if it isn't metal.
@@ -168,6 +168,17 @@ test "in any mold, the pockets are just those of the model" (
   job.tolerances.pocket_time = grouping.seconds
   job.time.min_step = if is_coarse { 1.0 } else { 0.1 }
   (job.time.end, job.time.report_every) = (10.0, 1.7)
+  _ = checked_pockets(job)
+}
+
+test "however the cooling changes, the pockets are just those of the model" (
+  mold: AnyMold,
+  changes: AnyChanges,
+  grouping: Grouping,
+) {
+  var job = changes.added_to(mold.job())
+  job.tolerances.pocket_time = grouping.seconds
+  (job.time.end, job.time.report_every, job.time.min_step) = (12.0, 1.7, 0.3)
   _ = checked_pockets(job)
 }
 

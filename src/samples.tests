@@ -1,6 +1,6 @@
 // Small jobs that several modules' tests start from.
 import ./grid { Grid }
-import ./job { Cooling, Job, Region, Surface, Timing }
+import ./job { Change, Cooling, Job, Region, Surface, Timing }
 import ./materials { Metal, MoldMaterial, Phase }
 import ./shapes { Cylinder, Shape }
 import ./simulation { Simulation }
@@ -106,4 +106,34 @@ pub fn AnyMold.job(self) -> Job {
   if @is_insulated[1] { job.cooling.side = none }
   if @is_insulated[2] { job.cooling.bottom = none }
   job
+}
+
+pub table Treatment | ambient: F64 | heat_transfer: F64 {
+  covered           | 20.0         | 0.0
+  open              | 25.0         | 50.0
+  quenched          | 10.0         | 9000.0
+  heated            | 1200.0       | 4000.0
+}
+
+// For the top, the side and the bottom, up to three changes, each with the wait before it. Some
+// fall together, and some after a short run's end.
+pub data AnyChanges { by_surface: [[(Tenths, Treatment)?; 3]; 3] }
+
+// Surfaces that are insulated stay so.
+pub fn AnyChanges.added_to(self, take job: Job) -> Job {
+  if edit job.cooling.top is some(top) { top.changes = @list(0) }
+  if edit job.cooling.side is some(side) { side.changes = @list(1) }
+  if edit job.cooling.bottom is some(bottom) { bottom.changes = @list(2) }
+  job
+}
+
+fn AnyChanges.list(self, surface: Size) -> List<Change> {
+  var changes = List<Change>(), at = 0.0
+  for drawn_change in @by_surface[surface] {
+    (wait, treatment) = drawn_change else continue
+    at += 0.05 + 0.45 * F64(wait)
+    changes.push(Change { at, ambient: treatment.ambient, heat_transfer: treatment.heat_transfer })
+  }
+
+  changes
 }
