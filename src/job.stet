@@ -24,6 +24,14 @@ pub data Region { material: Text, temperature: Celsius, shape: Shape }
 // An exposed face is cooled according to the way that it looks. One that has none is insulated.
 pub data Cooling { top: Surface? = none, side: Surface? = none, bottom: Surface? = none }
 
+pub fn Cooling.facing(self, face: Face) -> read Surface? {
+  match face {
+    :inner | :outer => @side
+    :bottom => @bottom
+    :top => @top
+  }
+}
+
 // A surface has its own values until its first change.
 pub data Surface {
   ambient: Celsius,
@@ -48,11 +56,28 @@ fn is_in_order(changes: [Change]) -> Bool {
 
 // How many of the changes have taken effect by this time.
 fn Surface.changes_made(self, time: F64) -> Size {
+  claim result <= @changes.size
+  claim every index, change in @changes { (index < result) == (change.at <= time) }
+
   @changes.partition_point(change => change.at <= time)
 }
 
 // The values that hold at this time, as a surface that never changes.
 pub fn Surface.at(self, time: F64) -> Surface {
+  claim if every change in @changes { time < change.at } {
+    identical(result.ambient, @ambient)
+      and identical(result.heat_transfer, @heat_transfer)
+      and identical(result.emissivity, @emissivity)
+  }
+
+  claim every index, change in @changes {
+    if change.at <= time and (index + 1 == @changes.size or time < @changes[index + 1].at) {
+      identical(result.ambient, change.ambient)
+        and identical(result.heat_transfer, change.heat_transfer)
+        and identical(result.emissivity, change.emissivity)
+    }
+  }
+
   (ambient, heat_transfer, emissivity) = match @changes[..@changes_made(time)].last() {
     some(latest) => (latest.ambient, latest.heat_transfer, latest.emissivity)
     none => (@ambient, @heat_transfer, @emissivity)
@@ -61,32 +86,40 @@ pub fn Surface.at(self, time: F64) -> Surface {
   Surface { ambient, heat_transfer, emissivity }
 }
 
-// Whether the ambient is no hotter than `degrees`, both at this time and after each later change.
-pub fn Surface.stays_at_or_below(self, degrees: F64, time: F64) -> Bool {
-  to_come = @changes[@changes_made(time)..]
-  @at(time).ambient <= degrees and to_come.all(change => change.ambient <= degrees)
+// Whether no surface has a change between the two times.
+pub spec fn Cooling.is_steady(self, from: F64, to: F64) -> Bool {
+  is_steady(@top, from, to) and is_steady(@side, from, to) and is_steady(@bottom, from, to)
 }
 
-pub fn Cooling.surfaces(self) -> List<read Surface> {
-  [Face.top, Face.outer, Face.bottom].filter_map(face => @facing(face))
-}
-
-pub fn Cooling.facing(self, face: Face) -> read Surface? {
-  match face {
-    :inner | :outer => @side
-    :bottom => @bottom
-    :top => @top
+spec fn is_steady(cooled_by: Surface?, from: F64, to: F64) -> Bool {
+  if cooled_by is some(surface) {
+    every change in surface.changes { change.at <= from or change.at >= to }
+  } else {
+    true
   }
 }
 
 // The time of the first change to any surface after `time`, or `until` if that's sooner.
 pub fn Cooling.steady_until(self, time: F64, until: F64) -> F64 {
-  var end = until
-  for surface in @surfaces() {
-    if surface.changes.get(surface.changes_made(time)) is some(next) { end = min(end, next.at) }
-  }
+  require time < until
+  claim time < result <= until and @is_steady(time, result)
 
-  end
+  steady_until(@top, time, steady_until(@side, time, steady_until(@bottom, time, until)))
+}
+
+fn steady_until(cooled_by: Surface?, time: F64, until: F64) -> F64 {
+  surface = cooled_by else return until
+  next = surface.changes.get(surface.changes_made(time)) else return until
+  min(next.at, until)
+}
+
+// Whether no surface's ambient is above `degrees`, at this time or any later one.
+pub fn Cooling.stays_at_or_below(self, degrees: F64, time: F64) -> Bool {
+  [Face.top, Face.outer, Face.bottom].all(face => {
+    surface = @facing(face) else return true
+    to_come = surface.changes[surface.changes_made(time)..]
+    surface.at(time).ambient <= degrees and to_come.all(change => change.ambient <= degrees)
+  })
 }
 
 // Leaves out the changes that come at or after `end`.

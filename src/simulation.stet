@@ -1,6 +1,7 @@
 // A run in progress: its accepted steps, and the freezing and the pockets that they've brought.
 import ./cavities { Cavities }
 import ./crossings { Crossing, Instant, Span }
+import ./grid { Face }
 import ./heat { cell_residual, total_energy_error }
 import ./job { Job }
 import ./layout { Layout }
@@ -166,9 +167,15 @@ pub fn Simulation.is_frozen_for_good(self) -> Bool {
     every cell in @metal_cells { not (@stepper.heat.enthalpy[cell] > 0.0) }
   }
 
+  // No face's surroundings are above the solidus, now or at any later time.
+  claim every face: Face, later: F64 {
+    if result and later >= @time() and @layout.cooling.facing(face) is some(surface) {
+      surface.at(later).ambient <= @layout.metal.solidus
+    }
+  }
+
   if @metal_cells.any(cell => @frozen_at[cell] is none) { return false }
   solidus = @layout.metal.solidus
   hot_cells = @layout.cells_where(cell => @temperature(cell) is some(degrees) and degrees > solidus)
-  hot_cells.is_empty()
-    and @layout.cooling.surfaces().all(surface => surface.stays_at_or_below(solidus, @time()))
+  hot_cells.is_empty() and @layout.cooling.stays_at_or_below(solidus, @time())
 }

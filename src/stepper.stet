@@ -41,6 +41,9 @@ pub fn Stepper.advance(edit self, layout: Layout, until: F64) {
   claim @heat.enthalpy.size == (old @heat).enthalpy.size
   claim if succeeds { @steps.size == (old @steps).size + 1 }
 
+  // No step runs past a change of cooling.
+  claim layout.cooling.is_steady(old @time, @time)
+
   // The heat that's kept is within both tolerances, for the time that has really gone by.
   claim if succeeds {
     every cell in 0..layout.materials.size {
@@ -97,8 +100,11 @@ pub fn Stepper.advance(edit self, layout: Layout, until: F64) {
 
 // Whatever the rounding, the clock moves, and no sliver of a step is left before `until`.
 fn step_end(time: F64, seconds: F64, until: F64) -> F64 {
-  if time + seconds * (1.0 + 1e-6) >= until { return until }
-  max(time + seconds, time.nextafter(until))
+  require time < until
+  claim result <= until
+
+  end = max(time + seconds, time.nextafter(until))
+  if end < until and time + seconds * (1.0 + 1e-6) < until { end } else { until }
 }
 
 // The largest change in any cell, as a multiple of what one step should bring.

@@ -62,6 +62,13 @@ test "a spray cools for just as long as it's on, even if that's less than min_st
   expect (run_until(job, 4.0).heat.lost / (watts * (off - on))).is_near(1.0, 1e-9)
 }
 
+test "a change that only rounding keeps from a report time doesn't stop the run" {
+  var job = drawn(cup)
+  change = Change { at: each(0.3, 5e-324), ambient: 20.0, heat_transfer: 5.0 }
+  job.cooling.top = Surface { ..spray, changes: [change] }
+  expect run_until(job, 3.0 * 0.1).steps.any(step => step.end_time == change.at)
+}
+
 test "a step that doesn't converge is retried shorter, and rejected if it can't be" {
   var job = drawn(cup)
   job.tolerances = Tolerances { residual: 0.01, energy: 0.01, max_iterations: 1 }
