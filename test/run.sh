@@ -20,6 +20,13 @@ expect_line '^Cavities: 26\.3 cm3 in the casting, 75\.0 cm3 in the feeder\.'
 expect_line '^The pipe stays in the feeder\.'
 expect_line '^Cavity of pocket 1: 26\.3 cm3, within r 102\.5 to 135\.0, z 70\.0 to 92\.5 mm\.'
 
+# A cover on the top keeps the feeder liquid for longer, and so its top freezes last.
+expect_line '^The feeder froze last at r 1\.25, z 158\.8 mm, at 124.\...'
+cover='"changes": [{ "at": 90, "ambient": 25, "heat_transfer": 5 }],'
+sed "s/\"heat_transfer\": 12,/& $cover/" "$examples/wheel.json" > covered.json
+"$PROGRAM" covered.json > covered
+grep -q '^The feeder froze last at r 1\.25, z 188\.8 mm, at 145.\...' covered
+
 # Without shrinkage, the report is the same as far as it goes.
 sed 's/"shrinkage": 0.03/"shrinkage": 0/' "$examples/wheel.json" > plain.json
 "$PROGRAM" plain.json > plain
