@@ -59,6 +59,27 @@ adds `pipe`, and a `cavity` for each pocket, with `volume`, `in_casting` and, un
    fed again, cavity that forms in it is that pocket's. Its parts keep its number if it splits, and
    pockets that melt together go on under the lowest number.
 
+## Cooling that changes
+`top`, `side` and `bottom` may each have a list of `changes`. Here the feeder is open for 90 s, and is
+then covered with insulating powder:
+
+    "top": { "ambient": 25, "heat_transfer": 12, "emissivity": 0.8,
+             "changes": [ { "at": 90, "ambient": 25, "heat_transfer": 5 } ] }
+
+To find how long the cover can wait, run the job with several values of `at`, and compare the pockets
+and cavities.
+
+- A surface starts with its own values. From a change's `at`, in seconds from the start, it has that
+  change's values, until the next one. The other two surfaces aren't affected.
+- A change is whole, with the same fields, ranges and defaults as a surface. So the cover above has an
+  `emissivity` of 0, and not 0.8. A change has no `changes` of its own.
+- Each `at` has to be above 0, and above the one before it. Otherwise the job is refused, with a message
+  that names the list, such as `cooling.top.changes`.
+- An empty list is the same as none. A change at or after `time.end` does nothing.
+- A change adds no row, line or field to the report or the results.
+- A change covers all of its surface, so this cover lies on the mold's top as well as the feeder's. For
+  a spray that starts later, give the surface a `heat_transfer` of 0 to begin with.
+
 ## The job file
 Start from a file in examples/. Units are SI (m, s, kg, J, W), with temperatures in °C, here and in
 the results. Heights are measured from the bottom of the grid. Defaults are in brackets.
@@ -71,7 +92,8 @@ the results. Heights are measured from the bottom of the grid. Defaults are in b
 | `mold_materials` | For each name, `density`, `specific_heat`, `conductivity`, and `contact_resistance` against the metal in m²K/W [0] |
 | `regions` | Each has a `material` (`casting`, `feeder` or a mold material), a starting `temperature` and a `shape`. Later ones cover earlier ones, and what's left is air |
 | a `shape` | A `cylinder` (`radius`, `inner_radius` [0], `bottom`, `top`), a `sphere` (`radius`, `center_height`), or a `polygon` of [radius, height] corners that's turned about the axis |
-| `cooling` | For the exposed `top`, `side` and `bottom` faces: `ambient`, `heat_transfer` in W/m²K, and `emissivity` [0]. One that's left out is insulated |
+| `cooling` | For the exposed `top`, `side` and `bottom` faces: `ambient`, `heat_transfer` in W/m²K, `emissivity` [0] and `changes` [none]. One that's left out is insulated |
+| a change | `at`, and the `ambient`, `heat_transfer` and `emissivity` [0] from then on |
 | `time` | `end`, `report_every`, `max_step` [1] and `min_step` [1e-6] |
 | `liquid_cutoff` | A cell counts as liquid while its liquid fraction is above this [0.3] |
 | `tolerances.residual` | A step's heat imbalance in its worst cell, as the kelvins that it would warm that cell by [1e-6] |
@@ -83,7 +105,8 @@ the results. Heights are measured from the bottom of the grid. Defaults are in b
 Each step is backward Euler on the cells' enthalpies, iterated by Newton's method, with the
 conductances from the start of the step. A step that misses a tolerance is thrown away and halved,
 and if it still misses at `min_step`, the run stops. Paths to the feeder are checked whenever cells
-pass the cutoff within a step, so a pocket's time isn't rounded to a step's end.
+pass the cutoff within a step, so a pocket's time isn't rounded to a step's end. A step ends at each
+change of cooling, so a change's time isn't rounded either.
 
 The tolerances say how well the grid's equations are solved, and not whether the grid is fine
 enough, so run again with more cells and a lower `max_step` to see that. The wheel takes about 2 s
@@ -131,6 +154,10 @@ Proved, for every input:
 - The cells that are found as one body are all joined by liquid paths. Freezing a body changes no
   liquid or cavity outside it, raises no cell's liquid and shrinks no cavity. That the right body is
   frozen at the right moment is only tested.
+- At any time, a surface has the three values of its latest change, or its own before the first, and
+  no step runs past a change. A run ends early only if no surface's ambient is above the solidus, then
+  or after a later change. That just the changes before `time.end` are kept for the run, and that each
+  face is cooled by its own surface's values, is only tested.
 
 Checked at every step: its residual and the total energy error. It's proved that a step is kept only
 if both are within tolerance, when they're worked out from the enthalpies before and after it. That
@@ -145,6 +172,8 @@ Only tested:
 - The area that heat leaves through, against that of generated balls, cones and rings (2%).
 - Each accepted step's residual and energy error, against a separate model on generated molds. Also
   that steps do converge, how long they are, and when a run may end early.
+- The heat that leaves as the cooling changes, by hand and against that model with generated changes.
+  The models of pockets and cavities below are run with such changes too.
 - A pocket's time, place and volume, and the grouping by `pocket_time`, by hand and against a separate
   model of whole runs on generated molds.
 - The cavities' sizes, places and owners, by hand and against a separate model of whole runs on
