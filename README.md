@@ -135,29 +135,35 @@ and the liquid that feeds shrinkage carries none.
 - There's no largest grid. One that's too large for memory ends with exit code 102.
 
 ## What's proved and what's tested
+The proofs are about the cells as the program has computed them, and the heat flow that freezes them
+is only tested. So they don't rule out a false pocket that comes from numerical error. REVIEWS.md has
+one, in a small bar of pure metal at the default settings.
+
 Proved, for every input:
 - After each step, a cell counts as liquid exactly when it's metal and its enthalpy is above the
   cutoff's, though the paths and a report's front may lag that by `pocket_time`. Working out that
   enthalpy from the metal's properties is only tested.
-- At each check of the paths, a cell counts as fed exactly when it has a liquid path to the feeder.
-  All liquid that has just lost its last path is put in a new pocket, and no solid or fed cell is.
-  So is liquid that appears with no path, unless it's joined to some that was already trapped.
+- Whenever the paths are checked, a cell counts as fed exactly when it has a liquid path to the feeder.
+  All liquid that has just lost its last path is put in a new pocket. So is liquid that appears with no
+  path, unless it's joined to some that was already trapped. No solid or fed cell is put in one.
 - Each pocket is one whole body of liquid, and no check reports a cell twice. A pocket that only
   shrinks, splits or grows doesn't count as a new one.
 - The run's pockets are just those that the checks found, in order. However a run ends, the paths
   are checked for its final cells. The moments of the other checks are only tested.
-- A rejected step changes no cell, and adds no step, pocket, cavity or freezing time. A run stops at
-  the first one and only then, and that step was really tried and out of tolerance. That it couldn't
-  have been shortened is only tested.
+- A run stops for its tolerances exactly when it gives up on a step, and it only gives up on one that it
+  tried and found out of tolerance. That step changes no cell, and adds no step, pocket, cavity or
+  freezing time. That it's first shortened as far as `min_step` is only tested.
 - The place that's named as the last to freeze has the latest freezing time in the casting or the
   feeder, and is named only once all of that part is solid. The times themselves are only tested.
-- The cells that are found as one body are all joined by liquid paths. Freezing a body changes no
-  liquid or cavity outside it, raises no cell's liquid and shrinks no cavity. That the right body is
-  frozen at the right moment is only tested.
-- At any time, a surface has the three values of its latest change, or its own before the first, and
-  no step runs past a change. A run ends early only if no surface's ambient is above the solidus, then
-  or after a later change. That just the changes before `time.end` are kept for the run, and that each
-  face is cooled by its own surface's values, is only tested.
+- The cells that shrinkage treats as one body are all joined by liquid paths. Freezing a body changes no
+  liquid or cavity outside it, raises no cell's liquid and shrinks no cavity. That a body leaves out no
+  cell that's joined to it, and that the right body is frozen at the right moment, is only tested.
+- At any time, a surface has the `ambient`, `heat_transfer` and `emissivity` of its latest change, or its
+  own before the first. No step runs past a change. That the run is given just your changes before
+  `time.end`, and that each face is cooled by its own surface's values, is only tested.
+- The metal counts as frozen for good only if all of it is solid, and no surface's `ambient` is above the
+  solidus, then or after a later change. That the mold mustn't be above the solidus either, and that a
+  run finishes before `time.end` just when the metal is frozen for good, is only tested.
 
 Checked at every step: its residual and the total energy error. It's proved that a step is kept only
 if both are within tolerance, when they're worked out from the enthalpies before and after it. That
