@@ -1,5 +1,83 @@
 # Reviews
 
+## 2027-01-06, a second review, at cde54b5
+One new bug was found. The code hasn't changed since the review below, so its bug is still open.
+
+### Bug: fine ribs make a casting freeze more slowly than a smooth one
+This is a bare aluminum bar, 40 mm across, with 45° ribs that are 1 mm deep and 2 mm apart, like a
+thread. Its cells are 2.5 mm, like the wheel's. At the `...`, the corners go on in the same way, one
+for each millimeter of height.
+
+    { "grid": { "radius": 0.025, "height": 0.06, "columns": 10, "rows": 24 },
+      "metal": { "density": 2550, "latent_heat": 397000, "solidus": 660, "liquidus": 660,
+        "solid": { "specific_heat": 1100, "conductivity": 215 },
+        "liquid": { "specific_heat": 1180, "conductivity": 92 } },
+      "regions": [
+        { "material": "casting", "temperature": 730,
+          "shape": { "polygon": [[0, 0], [0.0195, 0], [0.0205, 0.001], [0.0195, 0.002], ...,
+                                 [0.0205, 0.059], [0.0195, 0.06], [0, 0.06]] } },
+        { "material": "feeder", "temperature": 730,
+          "shape": { "cylinder": { "radius": 0.005, "bottom": 0, "top": 0.06 } } } ],
+      "cooling": { "top": { "ambient": 25, "heat_transfer": 100 },
+        "side": { "ambient": 25, "heat_transfer": 100 },
+        "bottom": { "ambient": 25, "heat_transfer": 100 } },
+      "time": { "end": 7200, "report_every": 600 } }
+
+**It should freeze sooner than a smooth bar of radius 20 mm,** which takes 152 s on each grid tried. It
+has the same volume, and its side has 41% more area. NOTES.md says that a sloping surface is cooled, or
+meets the mold, over its true area. A grid that's too coarse to show the ribs could fairly give the smooth
+bar's time, but not a longer one.
+
+**The program takes 193 s,** which is 27% longer, with exit code 0 and no warning:
+
+| Cell size, mm | 2.5 | 1.25 | 1 | 0.625 | 0.5 | 0.3125 | 0.25 |
+|-|-|-|-|-|-|-|-|
+| The last cell freezes at, s | 193.29 | 193.40 | 195.10 | 129.95 | 145.22 | 130.81 | 130.29 |
+
+- README.md's check, to run again with more cells and a lower `max_step`, seems to confirm the wrong
+  answer. The first three grids agree to 1%, and `max_step` 0.05 with `residual` 1e-9 gives 193.22 s.
+- It happens in a mold too. In an insulated die of the ball's `chill`, 60 mm in radius and at 25 °C, the
+  smooth bar takes 16.3 s. The ribbed one takes 20.9 s with cells of 2.5 or 1.25 mm, and 15.5 s with 0.5 mm.
+
+### For the owner to decide
+The written rules allow each of these, but they could mislead an engineer.
+
+1. **Metal climbs out of a feeder's well, through an empty neck.** That follows README.md's shrinkage
+   rule 3, since an emptied cell counts as liquid for paths. But rule 9 of NOTES.md says that metal never
+   runs uphill. Which should give way?
+   - The job has the metal above with `shrinkage` 0.06, at 730 °C. The ball's `sleeve`, at 25 °C, fills a
+     grid of 0.15 x 0.16 m and 60 x 64 cells. Only the bottom is cooled, to 25 °C at 3000 W/m²K.
+   - The casting is `[[0.06,0],[0.15,0],[0.15,0.04],[0.07,0.12],[0.06,0.12]]`. The feeder is two cylinders:
+     a well of radius 0.05 from 0.04 to 0.12, and a neck of radius 0.07 from 0.12 to 0.13.
+   - The neck is the well's only way out, and is wholly empty by 50 s. By 135 s the well has lost 77.6 cm3,
+     though none of it has frozen. So the casting gets 56.9 cm3 of cavity, in place of about 134.
+2. **A sloping wall gets one-cell pockets that come and go with the grid.** Liquid never passes across a
+   corner, so the tip of a slanted wedge of liquid keeps breaking off. Should a pocket of one cell be marked
+   as too small for the grid?
+   - The job has the wheel's materials, temperatures and cooling, with sand filling a grid of 0.14 x 0.2 m.
+     The casting is `[[0.1,0.03],[0.117,0.03],[0.043,0.11],[0.02,0.11]]`. Its feeder has radius 0.055, from
+     0.11 to 0.18, in a sleeve of radius 0.075, from 0.11 to 0.2.
+   - Cells of 4, 2, 1.33, 1, 0.67 and 0.5 mm give 9, 5, 0, 11, 0 and 0 pockets. At 1 mm, a `liquid_cutoff`
+     of 0.7 gives 36. A tapered wall that stands upright got none.
+   - It isn't the first review's bug. This is an alloy, and `max_step` 0.1 leaves all 5 pockets at 2 mm.
+3. **The drawings can leave out a wall that the grid has.** Put the wheel's web from 0.0625 to 0.07, which
+   is three cells thick. `--maps` then draws mold in its place, and shows the rim as fed with nothing
+   joining it to the hub. The order of freezing has no web either. Should metal show in preference to mold?
+
+### What else was tried, with no bug
+- Both examples turned upside down, and on a grid with twice the radius or height. The freezing times and
+  pockets stay the same.
+- 56 runs of the examples, nearly all with odd properties or settings: a copper mold, a sleeve of air, a
+  mold at or above the melting point, a freezing range of 1e-9 K, almost no latent heat, fixed steps of up to
+  100 s, 1 to 3 iterations, and an `energy` down to 1e-15. Each finished, or stopped and said why.
+- The ball as a polygon of 100 or 20,000 edges, and the former reversed, closed or with each corner doubled.
+  All freeze within 0.1% of the sphere's time. A repeated region or material, two shapes in one region and a
+  corner of three numbers are refused.
+- A ball in a thin insulating shell, against a heat balance. It's within 5% if the shell is two cells thick,
+  or four or more, and 9% at 2.5 cells. A shell that's thinner than a cell freezes up to 56% too soon.
+- 52 bars whose spray is turned off partway, some with no superheat and a cutoff of 0. None got a false
+  pocket, or had its casting melt again.
+
 ## 2027-01-06, at 3c6d5d3
 One bug was found.
 
