@@ -15,6 +15,16 @@ pub const pure = Metal {
 }
 
 pub const alloy = Metal { ..pure, solidus: 600.0 }
+
+// The metal of examples/chilled_ball.json.
+pub const aluminum = Metal {
+  ..pure,
+  density: 2550.0,
+  latent_heat: 397_000.0,
+  solid: Phase { specific_heat: 1100.0, conductivity: 215.0 },
+  liquid: Phase { specific_heat: 1180.0, conductivity: 92.0 },
+}
+
 pub const sand = MoldMaterial { density: 1500.0, specific_heat: 1000.0, conductivity: 1.0 }
 pub const iron = MoldMaterial { density: 7000.0, specific_heat: 500.0, conductivity: 50.0 }
 pub const spray = Surface { ambient: 20.0, heat_transfer: 2000.0 }

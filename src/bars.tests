@@ -1,0 +1,65 @@
+// Bars in sand with insulated ends. Each ring of casting stays liquid no longer than the one above
+// it, so none is ever cut off from the feeder.
+import ./cavities { Cavity }
+import ./grid { Grid }
+import ./job { Cooling, Job, Region, Surface, Timing }
+import ./materials { Metal, MoldMaterial }
+import ./samples { aluminum }
+import ./shapes { Cylinder }
+import ./simulation { Simulation }
+
+// The metal has the inner half of the columns, and the feeder the top quarter of the rows.
+data Bar {
+  diameter: F64 = 0.02,
+  height: F64 = 0.04,
+  columns: Int = 10,
+  rows: Int = 40,
+  liquidus: F64 = 660.0,
+  feeder_degrees: F64 = 730.0,
+  max_step: F64 = 1.0,
+  report_every: F64 = 600.0,
+}
+
+fn cylinder(material: Str, temperature: F64, radius: F64, bottom: F64, top: F64) -> Region {
+  Region { material, temperature, shape: :cylinder(Cylinder { radius, bottom, top }) }
+}
+
+fn Bar.job(self) -> Job {
+  sand = MoldMaterial { density: 1550.0, specific_heat: 1050.0, conductivity: 0.7 }
+  Job {
+    grid: Grid { radius: @diameter, height: @height, columns: @columns, rows: @rows },
+    metal: Metal { ..aluminum, liquidus: @liquidus, shrinkage: 0.03 },
+    mold_materials: Map.of_pairs([("sand", sand)]),
+    regions: [
+      cylinder("sand", 25.0, @diameter, 0.0, @height),
+      cylinder("casting", 730.0, @diameter / 2.0, 0.0, 0.75 * @height),
+      cylinder("feeder", @feeder_degrees, @diameter / 2.0, 0.75 * @height, @height),
+    ],
+    cooling: Cooling { side: Surface { ambient: 25.0, heat_transfer: 10.0 } },
+    time: Timing { end: 1e5, report_every: @report_every, max_step: @max_step },
+  }
+}
+
+// Steps end at the report times, as they do in the command.
+fn Bar.frozen(self) -> Simulation {
+  job = @job()
+  var run = Simulation(job), reports = 1
+  while run.frozen_at.count(time => time is not none) < run.metal_cells.size {
+    run.advance(job.time.report_time(reports))
+    if run.time() >= job.time.report_time(reports) { reports += 1 }
+  }
+
+  run.finish()
+  run
+}
+
+test "a small bar of pure metal has no pocket, and no cavity in its casting" {
+  run = each(Bar {}, Bar { columns: 40, rows: 80, feeder_degrees: 750.0 }).frozen()
+  expect run.log.pockets.is_empty()
+  expect run.cavities is some(cavities) and Cavity(run.layout, cavities.pipe).in_casting == 0.0
+}
+
+test "a large bar has no pocket, though it takes thousands of steps to freeze" {
+  bar = Bar { diameter: 0.2, height: 0.4, columns: 6, rows: 12, report_every: 10.0 }
+  expect each(bar, Bar { ..bar, height: 2.0, liquidus: 670.0 }).frozen().log.pockets.is_empty()
+}
