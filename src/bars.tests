@@ -63,3 +63,44 @@ test "a large bar has no pocket, though it takes thousands of steps to freeze" {
   bar = Bar { diameter: 0.2, height: 0.4, columns: 6, rows: 12, report_every: 10.0 }
   expect each(bar, Bar { ..bar, height: 2.0, liquidus: 670.0 }).frozen().log.pockets.is_empty()
 }
+
+type Millimeters = Int where 20 <= it <= 200
+type Few = Int where 2 <= it <= 5
+type Seconds = Int where 1 <= it <= 5
+type Tenths = Int where 20 <= it <= 6000
+
+table Range | liquidus: F64 {
+  pure      | 660.0
+  narrow    | 660.01
+  wide      | 700.0
+}
+
+table Head | degrees: F64 {
+  even     | 730.0
+  warm     | 730.01
+  hot      | 750.0
+}
+
+test "any bar that freezes evenly, or toward its feeder, has no pocket" (
+  diameter: Millimeters,
+  slenderness: Few,
+  half_columns: Few,
+  quarter_rows: Few,
+  range: Range,
+  head: Head,
+  max_step: Seconds,
+  report_every: Tenths,
+) {
+  bar = Bar {
+    diameter: F64(diameter) / 1000.0,
+    height: F64(diameter * slenderness) / 1000.0,
+    columns: 2 * half_columns,
+    rows: 4 * quarter_rows,
+    liquidus: range.liquidus,
+    feeder_degrees: head.degrees,
+    max_step: F64(max_step),
+    report_every: F64(report_every) / 10.0,
+  }
+
+  expect bar.frozen().log.pockets.size == 0
+}
