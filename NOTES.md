@@ -19,7 +19,7 @@ None.
 9. Metal never runs uphill or from one body to another, so a pocket that freezes alone leaves the
    shrinkage times the liquid that it held when it was cut off.
 10. Shrinkage changes no temperature, step, front or pocket.
-11. A job with no `changes` prints and saves just what it did before surfaces could have them.
+11. A bar that freezes evenly, or toward its feeder, gets no pocket.
 12. A change to one surface leaves the cooling of the other two as it was.
 
 ## Other rules
@@ -40,6 +40,8 @@ None.
   and partly as a top or a bottom, by the squared cosines of its angles with them.
 - An alloy's liquid fraction falls evenly from its liquidus to its solidus. A pure metal that starts
   exactly at its melting point is liquid.
+- A pure metal conducts as a solid at its melting point, and as a liquid from 1 K above it, with a
+  blend between. The side of a front that faces hotter liquid conducts as that liquid does.
 - "Froze last", the order of freezing and "solid %" go by the liquid fraction itself, down to 0. The
   front, the pockets and the fed and trapped volumes go by the cutoff.
 - A run ends early once all of the metal is solid and nothing is hot enough to melt it again. That

@@ -40,8 +40,15 @@ fn half_resistance(material: Material, enthalpy: F64, facing: F64) -> F64 {
     :mold(mold) => mold.conductivity
     :metal(metal) => {
       var share = melted_share(metal, enthalpy).clamp(0.0, 1.0)
-      if metal.solidus == metal.liquidus and 0.0 < share < 1.0 and facing != metal.solidus {
-        share = if facing > metal.solidus { 1.0 } else { 0.0 }
+      if metal.solidus == metal.liquidus {
+        (own, other) = (degrees(material, enthalpy) - metal.solidus, facing - metal.solidus)
+        share = if own < -1.0 or (own < 0.0 and other < 0.0) {
+          0.0
+        } else if own < 0.0 {
+          (1.0 + own) * min(other, 1.0)
+        } else {
+          min(max(own, other), 1.0)
+        }
       }
 
       metal.solid.conductivity + share * (metal.liquid.conductivity - metal.solid.conductivity)

@@ -88,13 +88,25 @@ pub fn Material.conductivity(self, enthalpy: F64, facing: F64) -> F64 {
 }
 
 fn Metal.conductivity(self, enthalpy: F64, facing: F64) -> F64 {
-  fraction = @liquid_fraction(enthalpy)
+  share = if @solidus == @liquidus {
+    @sharp_liquid_share(@temperature(enthalpy), facing)
+  } else {
+    @liquid_fraction(enthalpy)
+  }
 
-  // A pure metal's front is sharp, with the solid on its cold side and the liquid on its hot side.
-  has_sharp_front = @solidus == @liquidus and 0.0 < fraction < 1.0
-  if has_sharp_front and facing < @solidus { return @solid.conductivity }
-  if has_sharp_front and facing > @liquidus { return @liquid.conductivity }
-  fraction * @liquid.conductivity + (1.0 - fraction) * @solid.conductivity
+  share * @liquid.conductivity + (1.0 - share) * @solid.conductivity
+}
+
+// Cells stay within rounding of a pure metal's melting point for a long time. If conductivity
+// jumped there, rounding would make like cells freeze at different times. So it changes over this.
+const blend_kelvins = 1.0
+
+// A pure metal's front is sharp, with the solid on its cold side and the liquid on its hot side. So
+// half of a cell conducts as liquid if it or what it faces is hot, unless it's colder than a front.
+fn Metal.sharp_liquid_share(self, own: F64, facing: F64) -> F64 {
+  hot = ((max(own, facing) - @liquidus) / blend_kelvins).clamp(0.0, 1.0)
+  cold = ((@solidus - own) / blend_kelvins).clamp(0.0, 1.0)
+  hot * (1.0 - cold)
 }
 
 // The enthalpy that warms the solid by one kelvin.

@@ -36,3 +36,11 @@ test "a pure metal stays at its melting point while it freezes" {
   expect pure.conductivity(quarter, 599.0) == 160.0 and pure.conductivity(quarter, 601.0) == 80.0
   expect pure.liquid_fraction(pure.enthalpy(600.0)) == 1.0
 }
+
+test "a metal's conductivity doesn't jump as a cell or its neighbor passes a corner of the curve" {
+  metal = each(pure, alloy)
+  enthalpy = each(0.0, metal.melted_enthalpy() / 2.0, metal.melted_enthalpy())
+  facing = each(20.0, 550.0, 600.0, 700.0)
+  nudged = metal.conductivity(enthalpy + each(-1.0, 0.0, 1.0), facing + each(-1e-6, 0.0, 1e-6))
+  expect nudged.is_near(metal.conductivity(enthalpy, facing), 1e-3)
+}
