@@ -126,9 +126,8 @@ and the liquid that feeds shrinkage carries none.
   it makes up none of the casting's shrinkage.
 - A pocket's time is exact to within `pocket_time`, or rounding would break a wall that freezes evenly
   into false pockets. One that lasts for less may go unreported, so a casting that freezes in
-  milliseconds needs a lower `pocket_time`. One that freezes slowly, or has a loose `residual`, needs
-  a higher one: an even bar gets false pockets if it's 2 m across and takes days, or 0.5 m across with
-  a `residual` of 1e-3.
+  milliseconds needs a lower `pocket_time`. A `residual` that's far looser than the default may break
+  such a wall too, and so may a bar that's only one cell in radius, if its feeder is hotter.
 - The number of steps has no limit, and a run goes on while any step down to `min_step` meets the
   tolerances. With a `residual` of 1e-13, which is near rounding, the ball takes over 10 minutes in
   place of 2 s.
@@ -136,8 +135,7 @@ and the liquid that feeds shrinkage carries none.
 
 ## What's proved and what's tested
 The proofs are about the cells as the program has computed them, and the heat flow that freezes them
-is only tested. So they don't rule out a false pocket that comes from numerical error. REVIEWS.md has
-one, in a small bar of pure metal at the default settings.
+is only tested. So they don't rule out a false pocket that comes from numerical error.
 
 Proved, for every input:
 - After each step, a cell counts as liquid exactly when it's metal and its enthalpy is above the
@@ -182,6 +180,8 @@ Only tested:
   The models of pockets and cavities below are run with such changes too.
 - A pocket's time, place and volume, and the grouping by `pocket_time`, by hand and against a separate
   model of whole runs on generated molds.
+- That a bar which freezes evenly, or toward its feeder, gets no pocket, on generated bars in sand that
+  are 20 to 200 mm across, of pure metal or an alloy, with a `max_step` up to 5.
 - The cavities' sizes, places and owners, by hand and against a separate model of whole runs on
   generated molds. That covers that metal never runs uphill, that the cavities add up to the shrinkage
   times the liquid used, and that no cell loses more than it held. Also that shrinkage changes no

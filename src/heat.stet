@@ -76,6 +76,7 @@ pub fn attempt_step(
   }
 
   var guess = equations.evaluate(start.enthalpy), iterations = 0
+  aim = residual_aim(tolerances.residual, guess.errors.residual, time + seconds)
   while iterations < tolerances.max_iterations {
     invariant guess.heat.enthalpy.size == start.enthalpy.size
     invariant identical(guess, equations.evaluate(guess.heat.enthalpy))
@@ -83,26 +84,39 @@ pub fn attempt_step(
     iterations += 1
     previous = guess.errors.residual
     is_last = iterations == tolerances.max_iterations
-    reduction = linear_reduction(previous, tolerances.residual, is_last)
+    reduction = linear_reduction(previous, aim, is_last)
     guess = equations.evaluate(equations.improve(guess, reduction))
-    if has_converged(guess.errors, previous, tolerances) { break }
+    if has_converged(guess.errors, previous, aim, tolerances) { break }
   }
 
   Attempt { heat: guess.heat, errors: guess.errors, iterations }
 }
 
-// The energy error adds up over the run. Once half of its tolerance is spent, a step iterates for
-// as long as that helps, or a later one could be left with no room even for rounding.
-fn has_converged(errors: Errors, previous_residual: F64, tolerances: Tolerances) -> Bool {
+// In kelvins a second. With this, the default tolerance shifts a cell's freezing by about 1e-5 s,
+// which is far less than the default `pocket_time`.
+const brisk_cooling = 0.1
+
+// The heat that a step leaves unaccounted for is never made up. If that's some share of the heat
+// that each step moves, cells freeze early or late by that share of the run, which breaks an even
+// wall into false pockets. So a step that moves little, or comes late, aims below its tolerance.
+fn residual_aim(tolerance: F64, first_residual: F64, time: F64) -> F64 {
+  tolerance * min(1.0, first_residual / (brisk_cooling * time))
+}
+
+// A step that's within tolerance goes on toward its aim for as long as that helps. So it does once
+// half of the energy tolerance is spent, since that error adds up over the run, and a later step
+// could be left with no room even for rounding.
+fn has_converged(errors: Errors, previous_residual: F64, aim: F64, tolerances: Tolerances) -> Bool {
   has_stalled = errors.residual >= previous_residual / 2.0
-  errors.are_within(tolerances) and (errors.energy <= tolerances.energy / 2.0 or has_stalled)
+  has_room = errors.residual <= aim and errors.energy <= tolerances.energy / 2.0
+  errors.are_within(tolerances) and (has_room or has_stalled)
 }
 
 // An exact linear solve is wasted if cells then change phase, so only the last has to go all the
 // way.
-fn linear_reduction(residual: F64, tolerance: F64, is_last: Bool) -> F64 {
+fn linear_reduction(residual: F64, aim: F64, is_last: Bool) -> F64 {
   if is_last { return 1e-14 }
-  (0.01 * tolerance / residual).clamp(1e-3, 1e-2)
+  (0.01 * aim / residual).clamp(1e-3, 1e-2)
 }
 
 type Equations {
