@@ -130,6 +130,43 @@ test "a run that reaches its end time shows what the top row has given so far" w
   )
 }
 
+test "a well keeps its metal once the neck above it is empty" with scenarios {
+  regions: List<Text> = [
+    ring("casting", 0, 6, 0, 1),
+    ring("casting", 4, 6, 0, 3),
+    ring("feeder", 0, 2, 2, 3),
+    ring("feeder", 0, 6, 3, 4),
+  ]
+  with_tool(
+    () => Case { shrinkage: 0.45, columns: 3, regions, end: 20.0 }.expect_report(
+      ["O", "F o", " #", "#"],
+      """
+        Cavities: 30.8 cm3 in the casting, 113.1 cm3 in the feeder.
+        Pipe: 143.9 cm3, within r 0.0 to 60.0, z 20.0 to 40.0 mm.
+        The pipe takes 30.8 cm3 from the casting.
+        """,
+    )
+  )
+}
+
+test "two arms that are joined below drain together" with scenarios {
+  regions: List<Text> = [
+    ring("casting", 0, 6, 0, 1),
+    ring("casting", 4, 6, 0, 3),
+    ring("feeder", 0, 2, 1, 4),
+  ]
+  with_tool(
+    () => Case { shrinkage: 0.4, columns: 3, regions, end: 6.0 }.expect_report(
+      ["O", "o o", "F #", "#"],
+      """
+        Cavities: 27.2 cm3 in the casting, 18.0 cm3 in the feeder.
+        Pipe: 45.2 cm3, within r 0.0 to 60.0, z 20.0 to 40.0 mm.
+        The pipe takes 27.2 cm3 from the casting.
+        """,
+    )
+  )
+}
+
 const bar_and_ring = Case {
   shrinkage: 0.06,
   columns: 3,

@@ -46,3 +46,7 @@ grep -q '^{"ending":"frozen"' results.json
 "$PROGRAM" "$examples/chilled_ball.json" > out
 expect_line '^Pockets: 0\.'
 expect_line 'all of the metal is solid'
+
+# Once the neck of this feeder is empty, the well below it has nothing to give the casting.
+"$PROGRAM" "$(dirname "$0")/well.json" > out
+expect_line '^Cavities: 129\.9 cm3 in the casting'
