@@ -24,31 +24,46 @@ type Model {
 // Cells are 1 cm square, and volumes here are in cm3.
 fn ring(columns: Int, cell: Size) -> F64 { pi * F64(2 * (cell % columns) + 1) }
 
+// The sets of open cells that are joined without rising above a row.
+fn basins(columns: Int, open: [Bool], row: Int) -> List<List<Size>> {
+  bodies(columns, List.filled_by(open.size, cell => open[cell] and cell / columns <= row))
+}
+
+// Returns what each of a row's cells is given toward its loss.
+fn Model.supply(edit self, owner: Size, row: [Size], losses: [F64]) -> List<F64> {
+  var lacking = copy losses
+  for higher in reverse row[0] / @columns + 1..@liquid.size / @columns {
+    if lacking.sum() == 0.0 { break }
+    for basin in basins(@columns, @is_liquid, higher) {
+      givers = basin.filter(cell => cell / @columns == higher)
+      takers = List.filled_by(row.size, at => at).filter(at => basin.has(row[at]))
+      (held, asked) = (givers.sum(cell => @liquid[cell]), takers.sum(at => lacking[at]))
+      taken = min(held, asked)
+      if taken <= 0.0 { continue }
+      for cell in givers {
+        gift = taken * (@liquid[cell] / held)
+        @liquid[cell] = max(@liquid[cell] - gift, 0.0)
+        @cavity[owner][cell] += gift
+      }
+
+      for at in takers { lacking[at] *= 1.0 - taken / asked }
+    }
+  }
+
+  List.filled_by(row.size, at => losses[at] - lacking[at])
+}
+
 fn Model.freeze(edit self, wanted: [F64]) {
   for body in bodies(@columns, @is_liquid) {
     owner = @owner[body[0]] else panic("every body has an owner")
-    rows = body.chunks_by(cell => cell / @columns)
-    for level, row in rows {
+    for row in body.chunks_by(cell => cell / @columns) {
       solids = row.map(cell => min(wanted[cell], @liquid[cell]))
-      losses = solids.map(solid => solid / (1.0 - @shrinkage) - solid)
-      var supplied = 0.0
-      for higher in reverse rows[level + 1..] {
-        held = higher.sum(cell => @liquid[cell])
-        taken = min(held, losses.sum() - supplied)
-        if taken <= 0.0 { continue }
-        for cell in higher {
-          gift = taken * (@liquid[cell] / held)
-          @liquid[cell] = max(@liquid[cell] - gift, 0.0)
-          @cavity[owner][cell] += gift
-        }
-
-        supplied += taken
-      }
+      supplied = @supply(owner, row, solids.map(solid => solid / (1.0 - @shrinkage) - solid))
 
       // Whatever part of the space that its liquid left isn't solid now is cavity.
       for at, cell in row {
         if solids[at] == 0.0 { continue }
-        received = supplied * losses[at] / losses.sum()
+        received = supplied[at]
         used = min(solids[at] / (1.0 - @shrinkage), @liquid[cell] + received)
         @liquid[cell] = max(@liquid[cell] + received - used, 0.0)
         @cavity[owner][cell] += (used - received) - used * (1.0 - @shrinkage)
@@ -144,8 +159,10 @@ fn checked_cavities(job: Job) -> List<F64> {
     ) else panic("the run lacks a pocket")
   })
 
-  model = modeled(job, is_feeder, pockets, frames)
   cavities = run.cavities else panic("the metal doesn't shrink")
+  expect_no_metal_climbs(job, run.layout.roles.map(role => role.is_metal), cavities.by_cell())
+
+  model = modeled(job, is_feeder, pockets, frames)
   found = [cavities.pipe] + cavities.pockets
   expect found.size == model.cavity.size
   for owner, hollows in found {
@@ -172,6 +189,17 @@ fn expect_no_metal_lost(job: Job, start: [F64], liquid_left: F64, cavity: [F64])
   }
 
   expect (1e6 * cavity.sum()).is_near(job.metal.shrinkage * (all_held - liquid_left), 1e-7)
+}
+
+// Metal could only leave a basin by climbing. So however the basin freezes, it ends with no more
+// cavity than the shrinkage of its own metal.
+fn expect_no_metal_climbs(job: Job, is_metal: [Bool], cavity: [F64]) {
+  for row in 0..job.grid.rows {
+    for basin in basins(job.grid.columns, is_metal, row) {
+      own_shrinkage = job.metal.shrinkage * basin.sum(cell => ring(job.grid.columns, cell))
+      expect 1e6 * basin.sum(cell => cavity[cell]) <= own_shrinkage + 1e-7
+    }
+  }
 }
 
 table Shrinkage | share: F64 {
@@ -205,6 +233,22 @@ test "however the cooling changes, the cavities are those of the model" (
   job.metal.shrinkage = shrinkage.share
   job.tolerances.pocket_time = grouping.seconds
   (job.time.end, job.time.min_step) = (12.0, 0.3)
+  _ = checked_cavities(job)
+}
+
+// Gaps among 5 by 4 cells of casting, under a feeder that covers them all, make wells, arms and
+// loops.
+test "in any maze of metal, none climbs, and the cavities are those of the model" (
+  is_gap: [Bool; 19],
+  shrinkage: Shrinkage,
+  is_cooled_all_round: Bool,
+) {
+  marks = "FFFFF" + is_gap.map(gap => if gap { "." } else { "C" }).join("") + "C"
+  var job = drawn([marks[..5], marks[5..10], marks[10..15], marks[15..20], marks[20..]])
+  job.metal.shrinkage = shrinkage.share
+  job.cooling.top = none
+  if not is_cooled_all_round { job.cooling.side = none }
+  (job.time.end, job.time.min_step) = (30.0, 1.0)
   _ = checked_cavities(job)
 }
 
