@@ -16,8 +16,9 @@ None.
 7. A mistake in my job file is refused by name, and never simulated as something else.
 8. No metal is made or lost: the cavities add up to the shrinkage times the liquid used, and no cell
    loses more than it held.
-9. Metal never runs uphill or from one body to another, so a pocket that freezes alone leaves the
-   shrinkage times the liquid that it held when it was cut off.
+9. Metal never rises above the row that it came from on its way to a freezing cell, or runs from one
+   body to another. So a pocket that freezes alone leaves the shrinkage times the liquid that it held
+   when it was cut off.
 10. Shrinkage changes no temperature, step, front or pocket.
 11. A bar that freezes evenly, or toward its feeder, gets no pocket.
 12. A change to one surface leaves the cooling of the other two as it was.
@@ -62,7 +63,7 @@ None.
 - Rounding doesn't decide a tie. A loss that's made up to within a billionth leaves no cavity lower
   down, and a cell that's within a billionth of half empty is drawn as `O`.
 - "Pipe: none." has no second line, since there's no pipe to stay in the feeder.
-- If several cells of one row freeze together and the rows above run dry, each gets the same share of
-  its loss.
+- If several cells of one row freeze together and the cells that they draw on run dry, each gets the
+  same share of what it still lacks.
 - If an old pocket melts into fed liquid just as that's cut off, the whole body is a new pocket, and
   the cavity that then forms in it is the new pocket's.

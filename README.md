@@ -49,9 +49,11 @@ adds `pipe`, and a `cavity` for each pocket, with `volume`, `in_casting` and, un
    Other cells hold none.
 2. While a cell holds liquid, its solid grows by its ring's volume times any fall of its liquid
    fraction below its lowest so far. Each cm³ of solid uses 1 / (1 - shrinkage) cm³ of liquid.
-3. The loss is made up from the highest row above the cell that still holds liquid in its body, which
-   is the face-joined cells that count as liquid. That row's cells give in proportion to their liquid,
-   and what each gives becomes cavity in it. What no higher row can give is cavity in the freezing cell.
+3. The loss is made up from higher rows of the cell's body, which is the face-joined cells that count as
+   liquid. A cell may give only if a path through the body joins the two without rising above the
+   giver's row. So metal doesn't climb out of a well, but two arms that are joined below drain together.
+   Of the cells that may give, those in the highest row with liquid do, in proportion to their liquid,
+   and what each gives becomes cavity in it. What none can give is cavity in the freezing cell.
 4. When cells fall to the cutoff, the rest of their liquid freezes at once, lowest first, and is fed
    in the same way before they leave their body.
 5. Melting gives no liquid back, and no cavity is refilled.
@@ -183,8 +185,8 @@ Only tested:
 - That a bar which freezes evenly, or toward its feeder, gets no pocket, on generated bars in sand that
   are 20 to 200 mm across, of pure metal or an alloy, with a `max_step` up to 5.
 - The cavities' sizes, places and owners, by hand and against a separate model of whole runs on
-  generated molds. That covers that metal never runs uphill, that the cavities add up to the shrinkage
-  times the liquid used, and that no cell loses more than it held. Also that shrinkage changes no
-  temperature, step, front or pocket.
+  generated molds. That covers that metal never rises above the row that it came from, that the cavities
+  add up to the shrinkage times the liquid used, and that no cell loses more than it held. Also that
+  shrinkage changes no temperature, step, front or pocket.
 - Reading the job and drawing it on the grid, and all that's printed or saved, including the reason
   for a stop.

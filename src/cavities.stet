@@ -6,10 +6,11 @@ import ./grid { Extent }
 import ./layout { Layout }
 import ./paths
 import ./pocket_log { Group, PocketLog }
+import ./tiers { Tier, tiers_of }
 
-// Joined cells that count as liquid, from the lowest row up. `pocket` is the index of the one that
-// its cavity belongs to, and is none while it's fed.
-type Body { rows: List<List<Size>>, pocket: Size? }
+// Joined cells that count as liquid. `pocket` is the index of the one that its cavity belongs to,
+// and is none while it's fed.
+type Body { tiers: List<Tier>, pocket: Size? }
 
 pub type Cavities {
   pub readonly pipe: Hollows,
@@ -50,7 +51,7 @@ pub fn Cavities.note_check(edit self, layout: Layout, log: PocketLog, group: Gro
   // Cells that have fallen to the cutoff freeze all that they hold before they leave their body.
   for body in @bodies {
     edit hollows = if body.pocket is some(at) { @pockets[at] } else { @pipe }
-    @melt.freeze(body.rows, edit hollows, cell => if log.liquid[cell] {
+    @melt.freeze(body.tiers, edit hollows, cell => if log.liquid[cell] {
       0.0
     } else {
       F64.infinity()
@@ -80,7 +81,7 @@ fn Cavities.catch_up(edit self, layout: Layout, until: F64) {
 fn Cavities.cool(edit self, layout: Layout, enthalpy: fn(Size) -> F64) {
   for body in @bodies {
     edit hollows = if body.pocket is some(at) { @pockets[at] } else { @pipe }
-    @melt.freeze(body.rows, edit hollows, cell => {
+    @melt.freeze(body.tiers, edit hollows, cell => {
       fraction = min(layout.metal.liquid_fraction(enthalpy(cell)), @lowest_fraction[cell])
       layout.grid.volume(cell) * (replace(edit @lowest_fraction[cell], fraction) - fraction)
     })
@@ -92,8 +93,8 @@ fn Cavities.cool(edit self, layout: Layout, enthalpy: fn(Size) -> F64) {
 fn Cavities.find_bodies(edit self, layout: Layout, log: PocketLog) {
   var pocket_of = List<Size?>.filled(log.liquid.size, none)
   for body in @bodies {
-    for row in body.rows {
-      for cell in row { pocket_of[cell] = body.pocket }
+    for tier in body.tiers {
+      for cell in tier.cells { pocket_of[cell] = body.pocket }
     }
   }
 
@@ -103,7 +104,7 @@ fn Cavities.find_bodies(edit self, layout: Layout, log: PocketLog) {
   }
 
   @bodies = paths.bodies(layout.grid.columns, log.liquid).map(cells => Body {
-    rows: cells.chunks_by(cell => layout.grid.row(cell)).map(row => copy row),
+    tiers: tiers_of(layout.grid.columns, cells),
     pocket: if log.tracker.fed[cells[0]] {
       none
     } else {

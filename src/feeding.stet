@@ -1,5 +1,6 @@
 // How metal that shrinks as it freezes draws on the liquid above it. Volumes are in cubic meters.
 import ./quantities { ProperFraction }
+import ./tiers { Tier }
 
 // A shortfall that's less than this share of a loss is only rounding, as when a feeder holds
 // exactly enough.
@@ -18,46 +19,95 @@ pub fn Melt.new(shrinkage: ProperFraction, take liquid: List<Volume>) -> Melt {
   Melt { shrinkage, liquid }
 }
 
-// Freezes part of one body, whose `rows` are its cells from the lowest row up. `growth` is the
-// solid that a cell gains if its liquid lasts, and the cavity that forms is added to `hollows`.
-pub fn Melt.freeze(
-  edit self,
-  rows: [List<Size>],
-  edit hollows: Hollows,
-  growth: fn(Size) -> Volume,
-) {
+// Freezes part of one body, from its lowest row up. `growth` is the solid that a cell gains if its
+// liquid lasts, and the cavity that forms is added to `hollows`.
+pub fn Melt.freeze(edit self, tiers: [Tier], edit hollows: Hollows, growth: fn(Size) -> Volume) {
   claim @liquid.size == (old @liquid).size
 
   // No cell outside the body gives or gets anything.
-  claim every cell in 0..@liquid.size {
-    if every row in rows { not row.has(cell) } {
-      is_untouched(cell, old self, self, old hollows, hollows)
-    }
-  }
+  claim keeps_outside(tiers, old self, self, old hollows, hollows)
 
   // No cell ever gains liquid, and no cavity is refilled.
   claim gains_no_liquid(old self, self)
   claim refills_nothing(old hollows, hollows)
 
-  var dry_from: Size = rows.size  // This row and those above it have given all that they held.
-  for level, row in rows {
+  var surfaces = @surfaces(tiers)
+  for row in tiers.chunks_by(tier => tier.row) {
+    invariant refills_nothing(old hollows, hollows)
+    invariant keeps_outside(tiers, old self, self, old hollows, hollows)
+
+    solids = row.map(tier => tier.cells.map(cell => min(growth(cell), @liquid[cell])))
+    losses = solids.map(each => each.sum() * @loss_per_solid())
+    unfed_shares = @feed(tiers, row, losses, edit surfaces, edit hollows)
+    for at, tier in row {
+      invariant refills_nothing(old hollows, hollows)
+      invariant keeps_outside(tiers, old self, self, old hollows, hollows)
+
+      prove any each in tiers { each.cells == tier.cells }
+      @solidify_all(tier.cells, solids[at], unfed_shares[at], edit hollows)
+    }
+  }
+}
+
+// For each tier, the highest one that holds liquid, of itself and those that it leads up to.
+fn Melt.surfaces(self, tiers: [Tier]) -> List<Size?> {
+  var surfaces = List<Size?>.filled(tiers.size, none)
+  for at, tier in reverse tiers {
+    if giver_of(tier, surfaces) is some(higher) {
+      surfaces[at] = higher
+    } else if tier.cells.any(cell => @liquid[cell] > 0.0) {
+      surfaces[at] = at
+    }
+  }
+
+  surfaces
+}
+
+fn giver_of(tier: Tier, surfaces: [Size?]) -> Size? { surfaces[try tier.above] }
+
+// Makes up the losses of one row's tiers, and returns the share of each that couldn't be. Tiers
+// that have the same giver get the same share of what they lack.
+fn Melt.feed(
+  edit self,
+  tiers: [Tier],
+  row: [Tier],
+  losses: [F64],
+  edit surfaces: List<Size?>,
+  edit hollows: Hollows,
+) -> List<F64> {
+  claim gains_no_liquid(old self, self) and refills_nothing(old hollows, hollows)
+  claim keeps_outside(tiers, old self, self, old hollows, hollows)
+
+  var unfed = losses.map(loss => if loss > 0.0 { 1.0 } else { 0.0 })
+  for at, tier in row {
     invariant refills_nothing(old hollows, hollows)
 
-    solids = row.map(cell => min(growth(cell), @liquid[cell]))
-    loss = solids.sum() * @loss_per_solid()
-    var missing = loss
-    while missing > rounding * loss and dry_from > level + 1 {
+    while unfed[at] > rounding and giver_of(tier, surfaces) is some(giver) {
       invariant refills_nothing(old hollows, hollows)
 
-      missing = @drain(rows[dry_from - 1], missing, edit hollows)
-      if missing > 0.0 { dry_from -= 1 }
+      takers = List<Size>
+        .filled_by(row.size, other => other)
+        .filter(other => giver_of(row[other], surfaces) == giver)
+      wanted = takers.sum(taker => unfed[taker] * losses[taker])
+      missing = @drain(tiers[giver].cells, wanted, edit hollows)
+      for taker in takers { unfed[taker] *= missing / wanted }
+      if missing > 0.0 { surfaces = @surfaces(tiers) }
     }
+  }
 
-    unfed_share = if missing > rounding * loss { missing / loss } else { 0.0 }
-    for at, cell in row {
-      invariant refills_nothing(old hollows, hollows)
+  unfed.map(share => if share > rounding { share } else { 0.0 })
+}
 
-      @solidify(cell, solids[at], unfed_share, edit hollows)
+spec fn keeps_outside(
+  tiers: [Tier],
+  before: Melt,
+  after: Melt,
+  had: Hollows,
+  has: Hollows,
+) -> Bool {
+  every cell in 0..after.liquid.size {
+    if every tier in tiers { not tier.cells.has(cell) } {
+      is_untouched(cell, before, after, had, has)
     }
   }
 }
@@ -74,28 +124,49 @@ spec fn gains_no_liquid(before: Melt, after: Melt) -> Bool {
 }
 
 spec fn refills_nothing(before: Hollows, after: Hollows) -> Bool {
-  every cell, volume in before { after.get(cell) is some(now) and not (now < volume) }
+  every cell, volume in before {
+    after.get(cell) is some(now) and (now.is_nan() or now >= volume)
+  }
 }
 
 // Solid uses 1 / (1 - shrinkage) times its volume of liquid, which is this much more than its own.
 fn Melt.loss_per_solid(self) -> F64 { @shrinkage / (1.0 - @shrinkage) }
 
-// Takes from a row's cells in proportion to their liquid, and returns what they couldn't give.
-fn Melt.drain(edit self, row: [Size], wanted: Volume, edit hollows: Hollows) -> F64 {
+// Takes from a tier's cells in proportion to their liquid, and returns what they couldn't give.
+fn Melt.drain(edit self, cells: [Size], wanted: Volume, edit hollows: Hollows) -> F64 {
   claim gains_no_liquid(old self, self) and refills_nothing(old hollows, hollows)
   claim every cell in 0..@liquid.size {
-    if not row.has(cell) { is_untouched(cell, old self, self, old hollows, hollows) }
+    if not cells.has(cell) { is_untouched(cell, old self, self, old hollows, hollows) }
   }
 
-  held = row.sum(cell => @liquid[cell])
+  held = cells.sum(cell => @liquid[cell])
   (share, missing) = if wanted < held { (wanted / held, 0.0) } else { (1.0, wanted - held) }
-  for cell in row {
+  for cell in cells {
     given = share * @liquid[cell]
     @liquid[cell] -= given
     hollow_out(edit hollows, cell, given)
   }
 
   missing
+}
+
+fn Melt.solidify_all(
+  edit self,
+  cells: [Size],
+  solids: [F64],
+  unfed_share: Volume,
+  edit hollows: Hollows,
+) {
+  claim gains_no_liquid(old self, self) and refills_nothing(old hollows, hollows)
+  claim every cell in 0..@liquid.size {
+    if not cells.has(cell) { is_untouched(cell, old self, self, old hollows, hollows) }
+  }
+
+  for at, cell in cells {
+    invariant refills_nothing(old hollows, hollows)
+
+    @solidify(cell, solids[at], unfed_share, edit hollows)
+  }
 }
 
 // Grows a cell's solid. The share of its loss that isn't fed comes out of its own liquid.
