@@ -1,8 +1,12 @@
 // Surfaces with ribs, which have more area than smooth ones however few of them the cells show.
+import math { dot, pi }
+import ./conduction { Network }
 import ./grid { Grid }
 import ./job { Cooling, Job, Region, Surface, Timing }
+import ./layout { Layout, Role }
 import ./materials { MoldMaterial }
-import ./samples { aluminum, finished }
+import ./quantities { NonNegative }
+import ./samples { aluminum, drawn, finished, iron, region_of }
 import ./shapes { Corners, Cylinder, Shape }
 
 const smooth_bar = Shape.cylinder(Cylinder { radius: 0.02, bottom: 0.0, top: 0.06 })
@@ -52,4 +56,85 @@ test "a ribbed bar takes at most 2% longer to freeze than a smooth one, bare or 
   (rows, is_in_die) = (each(24, 48, 60, 120), each(false, true))
   expect freezing_time(ribbed_bar(), rows, is_in_die)
     <= 1.02 * freezing_time(smooth_bar, rows, is_in_die)
+}
+
+type Degrees = Int where 0 <= it <= 90
+type Quarters = Int where 1 <= it <= 32
+type Hundredths = Int where 0 <= it <= 99
+
+table Depth | cells: F64 {
+  faint     | 0.05
+  shallow   | 0.4
+  even      | 1.0
+  deep      | 3.0
+}
+
+table Setting | body: Str | role: Role | around: Str? {
+  in_air      | "casting" | :casting   | none
+  in_mold     | "casting" | :casting   | "iron"
+  as_core     | "iron"    | :mold      | "casting"
+}
+
+// The area of an outline that's turned about the axis.
+fn turned_area(corners: [(F64, F64)]) -> F64 {
+  List
+    .filled_by(corners.size, at => {
+      ((r0, z0), (r1, z1)) = (corners[at], corners[(at + 1) % corners.size])
+      pi * (r0 + r1) * (r1 - r0).hypot(z1 - z0)
+    })
+    .sum()
+}
+
+// The surface passes 1 W/m²K, and all else conducts so well that it doesn't count. Cells are 1 mm.
+fn cooled_area(corners: [(F64, F64)], setting: Setting) -> F64 {
+  air = Surface { ambient: 0.0, heat_transfer: 1.0 }
+  var job = Job { ..drawn(["CF"]), cooling: Cooling { top: air, side: air, bottom: air } }
+  job.grid = Grid { radius: 0.13, height: 0.085, columns: 130, rows: 85 }
+  job.mold_materials["iron"] = MoldMaterial { ..iron, contact_resistance: 1.0 }
+  shape = Shape.polygon(corners.map(((r, z)) => (NonNegative(r), NonNegative(z))))
+  corner = Cylinder { radius: 0.001, bottom: 0.0, top: 0.001 }
+  job.regions = [region_of(setting.body, shape), region_of("feeder", :cylinder(corner))]
+  if setting.around is some(material) {
+    block = Cylinder { radius: 0.13, bottom: 0.0, top: 0.085 }
+    job.regions.insert(0, region_of(material, :cylinder(block)))
+  }
+
+  layout = Layout(job)
+  temperatures = layout.roles.map(role => if role == setting.role { 1.0 } else { 0.0 })
+  -dot(Network(layout, layout.start_enthalpy, 0.0).inflows(temperatures), temperatures)
+}
+
+// The body is a ring whose section is a tilted plank, 64 by 12 cells, with one long side ribbed.
+test "ribs of any size, on any slope, have from the smooth area to their true one, within 2%" (
+  tilt: Degrees,
+  pitch: Quarters,
+  depth: Depth,
+  is_barbed: Bool,
+  offset: Hundredths,
+  setting: Setting,
+) {
+  count = 256 / pitch
+  length = F64(count * pitch) / 4.0
+  crest = if is_barbed { 0.2 } else { 0.5 }
+  ribs = List.filled_by(count, rib => F64(rib)).flat_map(rib => {
+    [(rib, -0.5), (rib + crest, 0.5)].map(
+      ((along, out)) => (along * F64(pitch) / 4.0, out * depth.cells)
+    )
+  })
+
+  back: List<(F64, F64)> = [(length, 0.0), (length, -12.0), (0.0, -12.0)]
+  (sine, cosine) = (F64(tilt).to_radians().sin(), F64(tilt).to_radians().cos())
+  shift = F64(offset) / 100.0
+  [smooth, ribbed] = [back + [(0.0, 0.0)], back + ribs].map(outline => {
+    outline.map(
+      ((along, out)) => (
+        (60.0 + shift + along * sine + out * cosine) / 1000.0,
+        (4.0 + 0.37 * shift + along * cosine - out * sine) / 1000.0,
+      )
+    )
+  }) else panic("expected two outlines")
+
+  area = cooled_area(ribbed, setting)
+  expect area / cooled_area(smooth, setting) >= 0.98
+  expect area / turned_area(ribbed) <= 1.02
 }
