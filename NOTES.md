@@ -39,6 +39,8 @@ None.
   carries no heat.
 - A sloping surface is cooled, or meets the mold, over its true area. It's cooled partly as a side
   and partly as a top or a bottom, by the squared cosines of its angles with them.
+- Where a polygon turns both ways within three cells, as at ribs, its area is measured between the
+  corners of its drawn cells. That lies between the smooth surface's area and the true one.
 - An alloy's liquid fraction falls evenly from its liquidus to its solidus. A pure metal that starts
   exactly at its melting point is liquid.
 - A pure metal conducts as a solid at its melting point, and as a liquid from 1 K above it, with a

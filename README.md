@@ -130,6 +130,9 @@ and the liquid that feeds shrinkage carries none.
   into false pockets. One that lasts for less may go unreported, so a casting that freezes in
   milliseconds needs a lower `pocket_time`. A `residual` that's far looser than the default may break
   such a wall too, and so may a bar that's only one cell in radius, if its feeder is hotter.
+- Cells that are too coarse to show ribs needn't show their gain in area, and give about the smooth
+  surface's answer. Several coarse grids may then agree. A bar with ribs 1 mm deep takes 153 s with cells
+  of 1 to 2.5 mm, as a smooth one nearly does, and 130 s with cells of 0.25 mm.
 - The number of steps has no limit, and a run goes on while any step down to `min_step` meets the
   tolerances. With a `residual` of 1e-13, which is near rounding, the ball takes over 10 minutes in
   place of 2 s.
@@ -175,7 +178,8 @@ Only tested:
   (within 0.5%), and a round front, a ball, a cooling cylinder and an alloy whose liquid conducts less
   than its solid (1%). In a mold (1%), they're a pure metal and an alloy on iron, and through a contact
   resistance, an alloy on sand, a round front and a ball.
-- The area that heat leaves through, against that of generated balls, cones and rings (2%).
+- The area that heat leaves through, against that of generated balls, cones and rings (2%). Generated ribs
+  on any slope have at least the smooth surface's area, and at most their true one (2%).
 - Each accepted step's residual and energy error, against a separate model on generated molds. Also
   that steps do converge, how long they are, and when a run may end early.
 - The heat that leaves as the cooling changes, by hand and against that model with generated changes.

@@ -161,6 +161,16 @@ fn Layout.find_contacts(edit self, job: Job) {
 // The surface between two regions is that of the later one, which covers the other.
 fn Layout.surface_share(self, job: Job, cell: Size, face: Face) -> F64 {
   own = @region_indexes[cell] else panic("only a filled cell has a surface")
-  beyond = if @grid.neighbor(cell, face) is some(other) { @region_indexes[other] } else { none }
-  job.regions[max(own, beyond else own)].shape.surface_share(@grid, cell, face)
+  beyond = @region_beyond(cell, face)
+  job.regions[max(own, beyond else own)].shape.surface_share(@grid, cell, face, () => {
+    @grid.wall(
+      cell,
+      face,
+      next => @region_indexes[next] == own and @region_beyond(next, face) == beyond,
+    )
+  })
+}
+
+fn Layout.region_beyond(self, cell: Size, face: Face) -> Size? {
+  @region_indexes[try @grid.neighbor(cell, face)]
 }

@@ -104,7 +104,7 @@ fn cooled_area(corners: [(F64, F64)], setting: Setting) -> F64 {
   -dot(Network(layout, layout.start_enthalpy, 0.0).inflows(temperatures), temperatures)
 }
 
-// The body is a ring whose section is a tilted plank, 64 by 12 cells, with one long side ribbed.
+// The body is a ring whose section is a tilted plank, 64 by 12 cells, with ribs on one long side.
 test "ribs of any size, on any slope, have from the smooth area to their true one, within 2%" (
   tilt: Degrees,
   pitch: Quarters,
@@ -117,7 +117,7 @@ test "ribs of any size, on any slope, have from the smooth area to their true on
   length = F64(count * pitch) / 4.0
   crest = if is_barbed { 0.2 } else { 0.5 }
   ribs = List.filled_by(count, rib => F64(rib)).flat_map(rib => {
-    [(rib, -0.5), (rib + crest, 0.5)].map(
+    [(rib, 0.0), (rib + crest, 1.0)].map(
       ((along, out)) => (along * F64(pitch) / 4.0, out * depth.cells)
     )
   })
@@ -129,7 +129,7 @@ test "ribs of any size, on any slope, have from the smooth area to their true on
     outline.map(
       ((along, out)) => (
         (60.0 + shift + along * sine + out * cosine) / 1000.0,
-        (4.0 + 0.37 * shift + along * cosine - out * sine) / 1000.0,
+        (5.0 + 0.37 * shift + along * cosine - out * sine) / 1000.0,
       )
     )
   }) else panic("expected two outlines")

@@ -1,5 +1,5 @@
 // Solids of revolution, each described by its section in the plane of radius and height.
-import ./grid { Face, Grid, Point }
+import ./grid { Face, Grid, Point, Wall }
 import ./quantities { NonNegative, Positive }
 
 pub type Shape = cylinder(Cylinder) | sphere(Sphere) | polygon(Corners)
@@ -55,7 +55,11 @@ fn Edge.radius_at(self, z: F64) -> F64? {
 // A sloping surface is drawn as a staircase of faces, which has too much area however fine the grid
 // is. So each face counts for only a share of its area, the cosine of its angle with the surface,
 // and those shares add up to the true area. The face has to have the shape on just one side.
-pub fn Shape.surface_share(self, grid: Grid, cell: Size, face: Face) -> F64 {
+//
+// Ribs may be too fine to have all of their stairs, and cosines would then leave area out. So there
+// the share is that of the whole `wall`, which is the straight piece of staircase that the face is
+// in.
+pub fn Shape.surface_share(self, grid: Grid, cell: Size, face: Face, wall: fn() -> Wall) -> F64 {
   Point { r, z } = grid.probe(cell)
   is_upright = face is :inner | :outer
   match self {
@@ -65,6 +69,11 @@ pub fn Shape.surface_share(self, grid: Grid, cell: Size, face: Face) -> F64 {
       (1.0 - sine * sine).sqrt()
     }
     :polygon(corners) => {
+      reach = rib_cells * max(grid.cell_width(), grid.cell_height())
+      if is_ribbed(corners, Point { r, z }, reach) and wall_share(corners, wall()) is some(share) {
+        return share
+      }
+
       to_face = if face is :outer | :top { grid.distance_to(face) } else { -grid.distance_to(face) }
       if is_upright { return uprightness(corners, Point { r: r + to_face, z }) }
 
@@ -81,6 +90,45 @@ fn uprightness(corners: Corners, point: Point) -> F64 {
   (nearest, _) = cuts.min_by(cut => cut.1) else panic("a line through a polygon meets an edge")
   (width, height) = (nearest.end.r - nearest.start.r, nearest.end.z - nearest.start.z)
   height.abs() / width.hypot(height)
+}
+
+// On a rib whose sides are longer than this, the cosines lose under 2% even if it has no stairs.
+const rib_cells = 3.0
+
+// Whether the outline turns both ways between edges that come within reach of a point.
+fn is_ribbed(corners: Corners, point: Point, reach: F64) -> Bool {
+  near = edges_of(corners).filter(edge => {
+    edge.start != edge.end and edge.nearest_to(point).distance_to(point) <= reach
+  })
+
+  turns = List.filled_by(near.size, at => {
+    next = near[(at + 1) % near.size]
+    if next.start == near[at].end { near[at].side_of(next.end) } else { 0 }
+  })
+
+  turns.has(1) and turns.has(-1)
+}
+
+// Measures a wall between the points of the outline that are nearest to its ends. Each wall begins
+// where another ends, so together they go all the way along the outline, and skip only its ribs. On
+// a plain slope, this is the cosine. It's none if both ends are nearest to the same corner.
+fn wall_share(corners: Corners, wall: Wall) -> F64? {
+  length = nearest_on(corners, wall.start).distance_to(nearest_on(corners, wall.end))
+  if length > 0.0 { length / wall.start.distance_to(wall.end) } else { none }
+}
+
+fn nearest_on(corners: Corners, point: Point) -> Point {
+  edges_of(corners).map(edge => edge.nearest_to(point)).min_by(each => each.distance_to(point))
+    else panic("a polygon has edges")
+}
+
+fn Edge.nearest_to(self, point: Point) -> Point {
+  (width, height) = (@end.r - @start.r, @end.z - @start.z)
+  along = (point.r - @start.r) * width + (point.z - @start.z) * height
+  whole = width * width + height * height
+  if along <= 0.0 { return @start }
+  if along >= whole { return @end }
+  Point { r: @start.r + width * along / whole, z: @start.z + height * along / whole }
 }
 
 pub fn Shape.fits_in(self, grid: Grid) -> Bool {
