@@ -1,5 +1,7 @@
-import ./job { Cooling, Job }
+import arrays
+import ./job { Cooling, Job, Region }
 import ./samples { drawn, finished, spray }
+import ./shapes { Cylinder }
 
 test "the front is drawn on both sides of the axis" {
   var job = drawn(["CCFs"])
@@ -27,6 +29,48 @@ test "a digit is the tenth of the run in which its cell froze" {
     .filter(line => line.contains("|"))
     .map(line => line.cut('|').0.last_bytes(1))
   expect rows.chunks_by(mark => mark).map(same => same[0]).join("") == "49 0"
+}
+
+// Its sizes are in millimeters.
+fn ring(material: Str, inner: Int, outer: Int, bottom: Int, top: Int) -> Region {
+  [inner_radius, radius, low, high] =
+    arrays.map([inner, outer, bottom, top], size => F64(size) / 1e3)
+  shape = Cylinder { inner_radius, radius, bottom: low, top: high }
+  Region { material, temperature: 660.0, shape: :cylinder(shape) }
+}
+
+fn right_half(picture: Str) -> List<Text> {
+  picture.lines().filter_map(line => line.cut('|').1.map(half => copy half))
+}
+
+test "a web and a fin that are one cell thick are drawn, in sand or in the air" {
+  var job = drawn(["CF"])
+  job.grid = Grid { radius: 0.068, height: 0.032, columns: 68, rows: 32 }
+  job.metal.shrinkage = 0.03
+  job.regions = [
+    ring("casting", 0, 10, 8, 24),
+    ring("casting", 0, 60, 12, 13),
+    ring("casting", 56, 64, 4, 24),
+    ring("casting", 40, 41, 13, 28),
+    ring("feeder", 0, 10, 24, 29),
+  ]
+  around = each(".", " ")
+  if around == "." { job.regions.insert(0, ring("sand", 0, 68, 0, 32)) }
+  parts = [
+    "FFFFF.............................",
+    "FFFFF...............#.............",
+    "#####...............#.......####..",
+    "#####...............#.......####..",
+    "################################..",
+    "#####.......................####..",
+    "............................####..",
+    "..................................",
+  ].map(line => copy line.replace(".", around).trim_end())
+
+  run = Simulation(job)
+  expect right_half(history_map(run)) == parts
+  expect right_half(cavity_map(run, run.cavities else panic("expected cavities"))) == parts
+  expect right_half(front_map(run)) == parts.map(line => line.replace("F", "~").replace("#", "~"))
 }
 
 type FineCell = Int where 0 <= it < 10_000
