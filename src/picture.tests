@@ -82,6 +82,35 @@ test "a pocket of one cell shows on a fine grid" (cell: FineCell) {
   expect picture.count("@") == 2 and picture.lines().all(line => line.size <= 80)
 }
 
+type Cells = Int where 1 <= it <= 150
+
+test "on any grid, one cell of metal shows in both halves, whatever its mark" (
+  columns: Cells,
+  rows: Cells,
+  place: u16,
+) {
+  (metal, around) = (each("#", "F", "~", "7"), each(".", " "))
+  var marks = List.filled(columns * rows, around[0])
+  marks[Int(place) % marks.size] = metal[0]
+  picture = section(Grid { radius: 1.0, height: 1.0, columns, rows }, marks, marks)
+  expect picture.lines().any(line => {
+    line.cut('|') is (left, some(right)) and left[8..].contains(metal) and right.contains(metal)
+  })
+}
+
+// The rows of one character's cells go from the bottom up.
+fn mark_of(rows: [Str]) -> Char {
+  grid = Grid { radius: 1.0, height: 1.0, columns: 3, rows: 3 }
+  mark(grid, rows.join("").bytes, Band { start: 0, end: 3 }, Band { start: 0, end: 3 })
+}
+
+test "a character shows a pocket or cavity, then its middle metal, then its lowest and innermost" {
+  expect mark_of(["12.", "...", "..@"]) == '@' and mark_of(["12.", ".3.", "..o"]) == 'o'
+  expect mark_of(["12.", ".3.", "4.."]) == '3'
+  expect mark_of([".12", "3..", "4.."]) == '1' and mark_of(["  .", "  3", "4  "]) == '3'
+  expect mark_of(["...", ". .", "..."]) == ' ' and mark_of(["   ", " . ", "   "]) == '.'
+}
+
 test "a character shows the emptiest of its cells, however small" (cell: FineCell) {
   grid = Grid { radius: 1.0, height: 1.0, columns: 100, rows: 100 }
   var marks = List<u8>.filled(10_000, '#')
