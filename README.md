@@ -130,6 +130,9 @@ and the liquid that feeds shrinkage carries none.
   into false pockets. One that lasts for less may go unreported, so a casting that freezes in
   milliseconds needs a lower `pocket_time`. A `residual` that's far looser than the default may break
   such a wall too, and so may a bar that's only one cell in radius, if its feeder is hotter.
+- In a drawing, a character shows its middle cell. If that isn't metal and another of its cells is, it
+  shows that one: the lowest, then the innermost. Pockets and cavities come before either. So no wall is
+  left out, but a thin core or gap may be hidden.
 - Cells that are too coarse to show ribs needn't show their gain in area, and give about the smooth
   surface's answer. Several coarse grids may then agree. A bar with ribs 1 mm deep takes 153 s with cells
   of 1 to 2.5 mm, as a smooth one nearly does, and 130 s with cells of 0.25 mm.

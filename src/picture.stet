@@ -4,6 +4,8 @@ import ./grid { Grid }
 import ./report { decimal, mm }
 import ./simulation { Simulation }
 
+const mold_mark: u8 = '.'
+const empty_mark: u8 = ' '
 const pocket_mark: u8 = '@'
 const half_empty_mark: u8 = 'O'
 const partly_empty_mark: u8 = 'o'
@@ -73,8 +75,8 @@ fn part_mark(run: Simulation, cell: Size) -> u8 {
 fn cell_marks(run: Simulation, metal_mark: fn(Size) -> u8) -> List<u8> {
   List.filled_by(run.layout.roles.size, cell => match run.layout.roles[cell] {
     :casting | :feeder => metal_mark(cell)
-    :mold => '.'
-    :air | :cavity => ' '
+    :mold => mold_mark
+    :air | :cavity => empty_mark
   })
 }
 
@@ -112,13 +114,20 @@ fn band(index: Size, characters: Size, cells: Size) -> Band {
   Band { start, end: max(start + 1, (index + 1) * cells / characters) }
 }
 
-// A character shows its middle cell, except that no pocket or cavity is too small to be shown.
+// A character shows its middle cell, except that no pocket, cavity or metal is too small to be
+// shown.
 fn mark(grid: Grid, marks: [u8], rows: Band, columns: Band) -> Char {
-  for shown in [pocket_mark, half_empty_mark, partly_empty_mark] {
-    for row in rows.start..rows.end {
-      if marks[row * grid.columns..][columns.start..columns.end].has(shown) { return Char(shown) }
-    }
+  var covered = List<u8>()  // The lowest come first, and in each row the innermost.
+  for row in rows.start..rows.end {
+    covered.extend(marks[row * grid.columns..][columns.start..columns.end])
   }
 
-  Char(marks[(rows.start + rows.end) / 2 * grid.columns + (columns.start + columns.end) / 2])
+  for shown in [pocket_mark, half_empty_mark, partly_empty_mark] {
+    if covered.has(shown) { return Char(shown) }
+  }
+
+  middle = marks[(rows.start + rows.end) / 2 * grid.columns + (columns.start + columns.end) / 2]
+  Char(if is_metal(middle) { middle } else { covered.first_where(is_metal) else middle })
 }
+
+fn is_metal(shown: u8) -> Bool { shown != mold_mark and shown != empty_mark }
