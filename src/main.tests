@@ -138,6 +138,31 @@ test "a job that can't be read or is invalid exits with 2" with scenarios {
   })
 }
 
+test "a stray field, or a faulty mold material, is refused by its name" with scenarios {
+  with_tool(() => {
+    graphite = `"graphite": { "density": -1, "specific_heat": 700, "conductivity": 100 }`
+    (before, added, message) = each(
+      (
+        `"tolerances"`,
+        `"comment": "second try"`,
+        `"comment": line 16: the name at column 3 isn't allowed here`,
+      ),
+      (
+        `"solid":`,
+        `"contraction": 0.06`,
+        `"metal.contraction": line 5: the name at column 5 isn't allowed here`,
+      ),
+      (
+        `"regions"`,
+        `"mold_materials": { ` + "{graphite} }",
+        `"mold_materials.graphite.density, line 8": must be above 0`,
+      ),
+    )
+    change_job(before, "{added}, {before}")
+    expect run_command("tube.json") == refusal(message)
+  })
+}
+
 fn refusal(message: Str) -> CommandResult {
   CommandResult { exit_code: 2, stderr: "moldfront: {message}\n" }
 }
