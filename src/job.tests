@@ -1,8 +1,12 @@
 const wheel: [u8] = embed "../examples/wheel.json"
 
-fn refusal(original: Str, replacement: Str) -> Text {
-  _ = parse(wheel.utf8_lossy().replace(original, replacement)) catch e { return e.message }
+fn refusal_of(text: Str) -> Text {
+  _ = parse(text) catch e { return e.message }
   "accepted"
+}
+
+fn refusal(original: Str, replacement: Str) -> Text {
+  refusal_of(wheel.utf8_lossy().replace(original, replacement))
 }
 
 test "a job is read, with defaults for what it leaves out" {
@@ -89,6 +93,55 @@ test "a surface has each change's values from its time on, and carries nothing o
 test "a field or a mold material that's given twice is refused" {
   expect refusal("7400", `7400, "density": 7000`) == `"metal.density": appears twice`
   expect refusal(`"sleeve": {`, `"sand": {`).contains("appears twice")
+}
+
+// None is a name that a job has, or is near one.
+fn odd_name() -> Str { each("zinc", "my note", "Kühlung.2", "x[0]*") }
+
+// The positions of each object's braces.
+fn objects_in(text: Str) -> List<(Size, Size)> {
+  var open = List<Size>(), objects = List<(Size, Size)>()
+  for at, byte in text.bytes {
+    if byte == '{' { open.push(at) }
+    if byte == '}' { objects.push((open.pop() else panic("unmatched brace"), at)) }
+  }
+
+  objects
+}
+
+test "an unknown or repeated field is named, first or last in any object" {
+  text = wheel.utf8_lossy().replace(open_top, with_changes(cover_at("90")))
+  name = odd_name()
+  for (open, close) in objects_in(text) {
+    expect refusal_of("{text[..open + 1]}\"{name}\": 0,{text[open + 1..]}").contains(name)
+    expect refusal_of("{text[..close]}, \"{name}\": 0{text[close..]}").contains(name)
+
+    first = text[open..].split('"').get(1) else panic("an object has a field")
+    repeated = refusal_of("{text[..close]}, \"{first}\": 0{text[close..]}")
+    expect repeated.contains(first) and repeated.contains("appears twice")
+  }
+}
+
+test "an unknown shape is named, and so is its region" {
+  name = odd_name()
+  shape = each("\{ \"{name}\": \{ \"radius\": 1 } }", "\"{name}\"")
+  message = refusal(`{ "cylinder": { "radius": 0.11, "bottom": 0.06, "top": 0.08 } }`, shape)
+  expect message.contains(name) and message.contains("regions[3].shape")
+  expect message.contains("must be cylinder, sphere or polygon")
+}
+
+test "a faulty mold material is named, and so is its line" {
+  name = odd_name()
+  fields = each(
+    `"density": -1, "specific_heat": 1, "conductivity": 1`,
+    `"density": 1, "specific_heat": "high", "conductivity": 1`,
+    `"density": 1, "specific_heat": 1`,
+    `"density": 1, "density": 1`,
+    `"densty": 1`,
+    `"colour": 1`,
+  )
+  message = refusal(`"sleeve": {`, "\"{name}\": \{ {fields} }, \"sleeve\": \{")
+  expect message.contains("mold_materials.{name}.") and message.contains("line 10")
 }
 
 test "the default tolerances are those in README.md" {
