@@ -13,7 +13,7 @@ None.
 5. Heat is neither made nor lost: what the cells give up, latent heat included, has left through
    the cooled surfaces.
 6. The front moves as fast as the physics says, wherever there's an exact answer to compare with.
-7. A mistake in my job file is refused by name, and never simulated as something else.
+7. A mistake in my job file is refused by name, as I spelled it, and never simulated as something else.
 8. No metal is made or lost: the cavities add up to the shrinkage times the liquid used, and no cell
    loses more than it held.
 9. Metal never rises above the row that it came from on its way to a freezing cell, or runs from one
@@ -54,6 +54,7 @@ None.
 - In a slow or long run, steps aim for a residual below the tolerance. Missing that never stops a run.
 - A step ends at each change of cooling, so a change takes effect at its `at` exactly, however briefly
   it lasts.
+- A refusal gives the path to the mistake as it's spelled, with each name cut to 100 bytes.
 - `--out` is written once, whole, when the run ends or stops, so Ctrl-C or `| head` saves nothing.
   It may not name the job file. Its cells are numbered from 0, outward from the axis and then upward.
 - Shrinkage is worked out up to each step's end and each moment that cells pass the cutoff. Between

@@ -3,6 +3,7 @@ import json { Json }
 import ./grid { Face, Grid }
 import ./materials { Metal, MoldMaterial }
 import ./quantities { Celsius, Fraction, NonNegative, Positive, ProperFraction }
+import ./refusals
 import ./shapes { Shape }
 
 pub data Job {
@@ -156,5 +157,5 @@ pub type Iterations = Int where it >= 1, "must be 1 or more"
 pub data InvalidJob { message: Text }
 
 pub fn parse(text: Str) -> Job {
-  json.decode_strict<Job>(text) catch e { fail InvalidJob { message: "{e}" } }
+  json.decode_strict<Job>(text) catch e { fail InvalidJob { message: refusals.explain(e, text) } }
 }

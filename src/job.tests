@@ -73,7 +73,7 @@ test "a change has a surface's fields and ranges, and no changes of its own" {
     (`"at": 9, "ambient": 25, "heat_transfer": 5, "emissivity": 2`, "must be from 0 to 1"),
     (
       `"at": 9, "ambient": 25, "heat_transfer": 5, "changes": []`,
-      `changes[0]": line 27: the name at column 108 isn't allowed`,
+      `changes[0].changes": line 27: the name at column 108 isn't allowed`,
     ),
   )
   expect refusal_of_changes("\{ {fields} }").contains(complaint)
@@ -117,7 +117,7 @@ test "an unknown or repeated field is named, first or last in any object" {
     expect refusal_of("{text[..close]}, \"{name}\": 0{text[close..]}").contains(name)
 
     first = text[open..].split('"').get(1) else panic("an object has a field")
-    repeated = refusal_of("{text[..close]}, \"{first}\": 0{text[close..]}")
+    repeated = refusal_of("{text[..close]}, {text[open + 1..]}")
     expect repeated.contains(first) and repeated.contains("appears twice")
   }
 }

@@ -94,7 +94,8 @@ fn Layout.fill_region(edit self, job: Job, index: Size) {
 
   enthalpy = material.enthalpy(region.temperature)
   if not material.temperature(enthalpy).is_finite() {
-    fail invalid_region(index, "its heat content is too large or too small to compute with")
+    reason = "its heat content is too large or too small to compute with"
+    fail invalid_region(index, "{reason}, so check its temperature and \"{region.material}\"")
   }
 
   cells = @cells_where(cell => @roles[cell] is :cavity and region.shape.contains(@grid.probe(cell)))

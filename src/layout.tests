@@ -60,6 +60,13 @@ test "a region that can't be simulated as written is refused" {
   expect refusal_of(Region { ..block("sand", 0.01), temperature: 1e308 }).contains("heat content")
 }
 
+test "a mold material whose heat overflows is named" {
+  var job = drawn(["CFs"])
+  job.mold_materials["sand"].density = 1e308
+  expect refusal(job).starts_with(`"regions[2]": its heat content`)
+    and refusal(job).contains("sand")
+}
+
 test "a job needs a casting and a feeder, whose names are reserved" {
   expect refusal(drawn(["Cs"])) == `"regions": needs one whose material is "feeder"`
   expect refusal(drawn(["Fs"])) == `"regions": needs one whose material is "casting"`
