@@ -51,7 +51,6 @@ None.
   counts each surface's present `ambient` and those still to come before `time.end`, but no past one.
 - Steps aim to change no cell by more than 5 K or 0.2 in liquid fraction. Missing that aim never
   stops a run. A step may be shorter than `min_step` in order to land on a report time or a change.
-- In a slow or long run, steps aim for a residual below the tolerance. Missing that never stops a run.
 - A step ends at each change of cooling, so a change takes effect at its `at` exactly, however briefly
   it lasts.
 - A refusal gives the path to the mistake as it's spelled, with each name cut to 100 bytes.

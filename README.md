@@ -106,9 +106,10 @@ the results. Heights are measured from the bottom of the grid. Defaults are in b
 ## How it works
 Each step is backward Euler on the cells' enthalpies, iterated by Newton's method, with the
 conductances from the start of the step. A step that misses a tolerance is thrown away and halved,
-and if it still misses at `min_step`, the run stops. Paths to the feeder are checked whenever cells
-pass the cutoff within a step, so a pocket's time isn't rounded to a step's end. A step ends at each
-change of cooling, so a change's time isn't rounded either.
+and if it still misses at `min_step`, the run stops. In a slow or long run, steps aim for a residual
+below the tolerance, so that their errors don't add up to false pockets. Paths to the feeder are
+checked whenever cells pass the cutoff within a step, so a pocket's time isn't rounded to a step's
+end. A step ends at each change of cooling, so a change's time isn't rounded either.
 
 The tolerances say how well the grid's equations are solved, and not whether the grid is fine
 enough, so run again with more cells and a lower `max_step` to see that. The wheel takes about 2 s
@@ -118,7 +119,11 @@ and the liquid that feeds shrinkage carries none.
 ## Limits
 - A cell that shrinkage has emptied still conducts heat, gives up its latent heat and counts as liquid
   for paths. So an empty feeder still counts as feeding, and a pocket may hold less liquid than its
-  report says.
+  report says. The last place to freeze may be an empty cell.
+- Metal that melts feeds nothing, and doesn't shrink. A feeder that starts solid and is then melted counts
+  for paths, but makes up none of the casting's shrinkage.
+- "Pockets: 0." doesn't prove a sound casting. It's printed for a feeder that runs empty or is too low,
+  so give the metal its `shrinkage`, and read the pipe's lines too.
 - Liquid that never had a path to the feeder is a pocket too. It's reported when it first appears, at
   the start or on melting, and is marked "never fed".
 - A pocket's volume is that of its cells' whole rings, though they may be partly frozen. The liquid
@@ -130,6 +135,11 @@ and the liquid that feeds shrinkage carries none.
   into false pockets. One that lasts for less may go unreported, so a casting that freezes in
   milliseconds needs a lower `pocket_time`. A `residual` that's far looser than the default may break
   such a wall too, and so may a bar that's only one cell in radius, if its feeder is hotter.
+- A high `pocket_time` can delay or hide a real pocket, with no warning. At 30, the wheel's comes at 157 s
+  in place of 129 s, and at 10000 it has none.
+- One-cell pockets along a sloping wall may come from the grid, since liquid never passes across a corner.
+  Try other grids.
+- An outline that crosses itself exactly at a corner counts as touching, and isn't refused.
 - In a drawing, a character shows its middle cell. If that isn't metal and another of its cells is, it
   shows that one: the lowest, then the innermost. Pockets and cavities come before either. So no wall is
   left out, but a thin core or gap may be hidden.
@@ -163,7 +173,8 @@ Proved, for every input:
   feeder, and is named only once all of that part is solid. The times themselves are only tested.
 - The cells that shrinkage treats as one body are all joined by liquid paths. Freezing a body changes no
   liquid or cavity outside it, raises no cell's liquid and shrinks no cavity. That a body leaves out no
-  cell that's joined to it, and that the right body is frozen at the right moment, is only tested.
+  cell that's joined to it, that the right body is frozen at the right moment, and which of its cells
+  may give to which, is only tested.
 - At any time, a surface has the `ambient`, `heat_transfer` and `emissivity` of its latest change, or its
   own before the first. No step runs past a change. That the run is given just your changes before
   `time.end`, and that each face is cooled by its own surface's values, is only tested.

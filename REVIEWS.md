@@ -1,4 +1,6 @@
 # Reviews
+Both bugs below have been fixed, and so have the climbing metal and the missing walls. The owner settled
+the other questions, and README.md gives each as a limit.
 
 ## 2027-01-06, a second review, at cde54b5
 One new bug was found. The code hasn't changed since the review below, so its bug is still open.
