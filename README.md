@@ -134,7 +134,9 @@ and the liquid that feeds shrinkage carries none.
 - A pocket's time is exact to within `pocket_time`, or rounding would break a wall that freezes evenly
   into false pockets. One that lasts for less may go unreported, so a casting that freezes in
   milliseconds needs a lower `pocket_time`. A `residual` that's far looser than the default may break
-  such a wall too, and so may a bar that's only one cell in radius, if its feeder is hotter.
+  such a wall too.
+- A bar that's only one cell in radius may get a false pocket if its feeder is hotter, chiefly in a die.
+  Give it two cells or more.
 - A high `pocket_time` can delay or hide a real pocket, with no warning. At 30, the wheel's comes at 157 s
   in place of 129 s, and at 10000 it has none.
 - One-cell pockets along a sloping wall may come from the grid, since liquid never passes across a corner.
