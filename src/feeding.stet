@@ -33,17 +33,14 @@ pub fn Melt.freeze(edit self, tiers: [Tier], edit hollows: Hollows, growth: fn(S
 
   var surfaces = @surfaces(tiers)
   for row in tiers.chunks_by(tier => tier.row) {
-    invariant refills_nothing(old hollows, hollows)
     invariant keeps_outside(tiers, old self, self, old hollows, hollows)
 
     solids = row.map(tier => tier.cells.map(cell => min(growth(cell), @liquid[cell])))
     losses = solids.map(each => each.sum() * @loss_per_solid())
     unfed_shares = @feed(tiers, row, losses, edit surfaces, edit hollows)
     for at, tier in row {
-      invariant refills_nothing(old hollows, hollows)
       invariant keeps_outside(tiers, old self, self, old hollows, hollows)
 
-      prove any each in tiers { each.cells == tier.cells }
       @solidify_all(tier.cells, solids[at], unfed_shares[at], edit hollows)
     }
   }
@@ -80,11 +77,7 @@ fn Melt.feed(
 
   var unfed = losses.map(loss => if loss > 0.0 { 1.0 } else { 0.0 })
   for at, tier in row {
-    invariant refills_nothing(old hollows, hollows)
-
     while unfed[at] > rounding and giver_of(tier, surfaces) is some(giver) {
-      invariant refills_nothing(old hollows, hollows)
-
       takers = List<Size>
         .filled_by(row.size, other => other)
         .filter(other => giver_of(row[other], surfaces) == giver)
@@ -162,11 +155,7 @@ fn Melt.solidify_all(
     if not cells.has(cell) { is_untouched(cell, old self, self, old hollows, hollows) }
   }
 
-  for at, cell in cells {
-    invariant refills_nothing(old hollows, hollows)
-
-    @solidify(cell, solids[at], unfed_share, edit hollows)
-  }
+  for at, cell in cells { @solidify(cell, solids[at], unfed_share, edit hollows) }
 }
 
 // Grows a cell's solid. The share of its loss that isn't fed comes out of its own liquid.

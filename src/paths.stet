@@ -48,6 +48,7 @@ pub fn reachable(columns: Size, open: [Bool], starts: [Size]) -> List<Bool> {
 
     invariant every at in 0..done { has_spread(columns, open, reached, queue[at]) }
 
+    // A path to this cell goes on to each of its four neighbors.
     cell = queue[done]
     proof path_extends(columns, open, starts, cell, cell - 1)
     proof path_extends(columns, open, starts, cell, cell + 1)
