@@ -1,4 +1,3 @@
-import arrays
 import ./job { Cooling, Job, Region }
 import ./samples { drawn, finished, spray }
 import ./shapes { Cylinder }
@@ -33,9 +32,13 @@ test "a digit is the tenth of the run in which its cell froze" {
 
 // Its sizes are in millimeters.
 fn ring(material: Str, inner: Int, outer: Int, bottom: Int, top: Int) -> Region {
-  [inner_radius, radius, low, high] =
-    arrays.map([inner, outer, bottom, top], size => F64(size) / 1e3)
-  shape = Cylinder { inner_radius, radius, bottom: low, top: high }
+  shape = Cylinder {
+    inner_radius: F64(inner) / 1e3,
+    radius: F64(outer) / 1e3,
+    bottom: F64(bottom) / 1e3,
+    top: F64(top) / 1e3,
+  }
+
   Region { material, temperature: 660.0, shape: :cylinder(shape) }
 }
 
