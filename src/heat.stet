@@ -92,8 +92,9 @@ pub fn attempt_step(
   Attempt { heat: guess.heat, errors: guess.errors, iterations }
 }
 
-// In kelvins a second. With this, the default tolerance shifts a cell's freezing by about 1e-5 s,
-// which is far less than the default `pocket_time`.
+// In kelvins a second. With this and the default tolerance, like cells of a 200 mm bar freeze
+// within 0.4 ms of each other, which is under the default `pocket_time`. A higher one costs
+// iterations.
 const brisk_cooling = 0.1
 
 // The heat that a step leaves unaccounted for is never made up. If that's some share of the heat
