@@ -101,7 +101,7 @@ the results. Heights are measured from the bottom of the grid. Defaults are in b
 | `tolerances.residual` | A step's heat imbalance in its worst cell, as the kelvins that it would warm that cell by [1e-6] |
 | `tolerances.energy` | The heat made or lost since the start, as a share of all the metal's latent heat [1e-6] |
 | `tolerances.max_iterations` | For each attempt at a step [30] |
-| `tolerances.pocket_time` | Cells that pass the cutoff within this many seconds of the first are taken to do so together [0.001] |
+| `tolerances.pocket_time` | How exact a pocket's time is, in seconds, as "How it works" explains [0.001] |
 
 ## How it works
 Each step is backward Euler on the cells' enthalpies, iterated by Newton's method, with the
@@ -109,7 +109,14 @@ conductances from the start of the step. A step that misses a tolerance is throw
 and if it still misses at `min_step`, the run stops. In a slow or long run, steps aim for a residual
 below the tolerance, so that their errors don't add up to false pockets. Paths to the feeder are
 checked whenever cells pass the cutoff within a step, so a pocket's time isn't rounded to a step's
-end. A step ends at each change of cooling, so a change's time isn't rounded either.
+end. A step ends at each change of cooling, so a change takes effect at its `at` exactly, however
+briefly it lasts.
+
+Cells that pass the cutoff within `pocket_time` of the first of them are all taken to do so when the
+last one does, wherever steps and reports fall. Otherwise rounding would break a wall that freezes
+evenly into false pockets. Until that much time has gone by, a report shows those cells as they were.
+Shrinkage follows the same groups, so a cell that dips below the cutoff and is back within its group
+keeps its liquid.
 
 The tolerances say how well the grid's equations are solved, and not whether the grid is fine
 enough, so run again with more cells and a lower `max_step` to see that. The wheel takes about 2 s
@@ -131,10 +138,9 @@ and the liquid that feeds shrinkage carries none.
 - Any liquid cell of the feeder counts as feeding the liquid that it's joined to, whatever its height,
   and even under a frozen top. So a feeder that's wholly below its casting gives no pocket, though
   it makes up none of the casting's shrinkage.
-- A pocket's time is exact to within `pocket_time`, or rounding would break a wall that freezes evenly
-  into false pockets. One that lasts for less may go unreported, so a casting that freezes in
-  milliseconds needs a lower `pocket_time`. A `residual` that's far looser than the default may break
-  such a wall too.
+- A pocket's time is exact to within `pocket_time`. One that lasts for less may go unreported, so a
+  casting that freezes in milliseconds needs a lower `pocket_time`. A `residual` that's far looser than
+  the default may break a wall that freezes evenly into false pockets.
 - A bar that's only one cell in radius may get a false pocket if its feeder is hotter, chiefly in a die.
   Give it two cells or more.
 - A high `pocket_time` can delay or hide a real pocket, with no warning. At 30, the wheel's comes at 157 s
