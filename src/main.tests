@@ -4,13 +4,14 @@ import server/scenarios {
   CommandResult, check_all_or_nothing, check_concurrent, read_file, run_command, write_file,
 }
 import ./results { Results }
+import ./tool { refused, with_tool }
 
 // A tube at its melting point, whose feeder is its outer ring. Each cooled face loses 1 MW/m², so
 // the feeder is down to the cutoff after 6.125 s, when the casting is still 51% liquid.
 const tube: [u8] = embed "../test/tube.json"
 
-fn with_tool(scene: fn()) {
-  scenarios.run(main, autostart: false, () => {
+fn with_tube(scene: fn()) {
+  with_tool(() => {
     write_file("tube.json", tube)
     scene()
   })
@@ -22,7 +23,7 @@ fn change_job(original: Str, replacement: Str) {
 }
 
 test "a run reports the front, the pocket and the last place to freeze" with scenarios {
-  with_tool(() => {
+  with_tube(() => {
     outcome = run_command("tube.json")
     expect outcome.exit_code == 0 and outcome.stderr == ""
     expect outcome.stdout.starts_with("""
@@ -49,7 +50,7 @@ test "a run reports the front, the pocket and the last place to freeze" with sce
 
 // The feeder passes the cutoff at 6.125 s, and the casting at 8.75 s.
 test "a report between two cells that freeze together shows nothing trapped" with scenarios {
-  with_tool(() => {
+  with_tube(() => {
     change_job("\{}", `{"pocket_time": 3}`)
     stdout = run_command("tube.json").stdout
     expect stdout.contains("8.00        80.0        37.7         0.0   r 20.0 to 40.0")
@@ -58,7 +59,7 @@ test "a report between two cells that freeze together shows nothing trapped" wit
 }
 
 test "a pocket is reported even if the run ends within pocket_time of it" with scenarios {
-  with_tool(() => {
+  with_tube(() => {
     change_job("\{}", `{"pocket_time": 3, "max_iterations": 1}`)
     (ending, exit_code) = each(
       (`"end": 8.4, "report_every": 4`, 0),
@@ -78,14 +79,14 @@ test "a pocket is reported even if the run ends within pocket_time of it" with s
 }
 
 test "--maps draws the front at each report" with scenarios {
-  with_tool(() => {
+  with_tube(() => {
     expect run_command("tube.json").stdout.count("z mm\n") == 1
     expect run_command("tube.json --maps").stdout.count("z mm\n") == 5
   })
 }
 
 test "a run that reaches its end time says what hasn't frozen" with scenarios {
-  with_tool(() => {
+  with_tube(() => {
     change_job(`"end": 100, "report_every": 4`, `"end": 0.9, "report_every": 0.3`)
     outcome = run_command("tube.json")
     expect outcome.exit_code == 0 and outcome.stdout.count(" 0.9  ") == 1
@@ -94,7 +95,7 @@ test "a run that reaches its end time says what hasn't frozen" with scenarios {
 }
 
 test "a run that stops partway says why, and shows its last accepted step" with scenarios {
-  with_tool(() => {
+  with_tube(() => {
     // One iteration is enough until the step in which the feeder finishes freezing.
     change_job("\{}", `{"max_iterations": 1, "energy": 1}`)
     outcome = run_command("tube.json")
@@ -109,7 +110,7 @@ test "a run that stops partway says why, and shows its last accepted step" with 
 }
 
 test "a stop for the energy error names that alone" with scenarios {
-  with_tool(() => {
+  with_tube(() => {
     change_job("\{}", `{"max_iterations": 1, "residual": 10}`)
     outcome = run_command("tube.json")
     expect outcome.exit_code == 1
@@ -120,26 +121,26 @@ test "a stop for the energy error names that alone" with scenarios {
 }
 
 test "an error that's only just above its tolerance doesn't print as equal to it" with scenarios {
-  with_tool(() => {
+  with_tube(() => {
     change_job("\{}", `{"max_iterations": 1, "residual": 10, "energy": 0.00333}`)
     expect run_command("tube.json").stderr.contains("above tolerance (0.003333 > 0.00333) after")
   })
 }
 
 test "a job that can't be read or is invalid exits with 2" with scenarios {
-  with_tool(() => {
-    expect run_command("x") == refusal(`"x": no such file or folder`)
+  with_tube(() => {
+    expect run_command("x") == refused(`"x": no such file or folder`)
     change_job("2500", "-1")
-    expect run_command("tube.json") == refusal(`"metal.density": must be above 0`)
+    expect run_command("tube.json") == refused(`"metal.density": must be above 0`)
     write_file("tube.json", tube)
     change_job("feeder", "riser")
-    expect run_command("tube.json") == refusal(`"regions[1]": no material is named "riser"`)
+    expect run_command("tube.json") == refused(`"regions[1]": no material is named "riser"`)
     expect run_command("").exit_code == 2
   })
 }
 
 test "a stray field, or a faulty mold material, is refused by its name" with scenarios {
-  with_tool(() => {
+  with_tube(() => {
     graphite = `"graphite": { "density": -1, "specific_heat": 700, "conductivity": 100 }`
     (before, added, message) = each(
       (
@@ -159,12 +160,8 @@ test "a stray field, or a faulty mold material, is refused by its name" with sce
       ),
     )
     change_job(before, "{added}, {before}")
-    expect run_command("tube.json") == refusal(message)
+    expect run_command("tube.json") == refused(message)
   })
-}
-
-fn refusal(message: Str) -> CommandResult {
-  CommandResult { exit_code: 2, stderr: "moldfront: {message}\n" }
 }
 
 fn saved_results() -> Results {
@@ -172,7 +169,7 @@ fn saved_results() -> Results {
 }
 
 test "--out saves what was reported" with scenarios {
-  with_tool(() => {
+  with_tube(() => {
     expect run_command("tube.json --out out.json") == run_command("tube.json")
     saved = saved_results()
     expect saved.ending == "frozen" and saved.steps.size == 28
@@ -185,7 +182,7 @@ test "--out saves what was reported" with scenarios {
 }
 
 test "each pocket is printed once, in order, and saved" with scenarios {
-  with_tool(() => {
+  with_tube(() => {
     // This adds a ring at the axis, with a gap between it and the tube.
     core = `{ "cylinder": { "radius": 0.01, "bottom": 0, "top": 0.01 } }`
     change_job(
@@ -204,7 +201,7 @@ test "each pocket is printed once, in order, and saved" with scenarios {
 }
 
 test "--out saves the cells as the last step left them" with scenarios {
-  with_tool(() => {
+  with_tube(() => {
     change_job(`"end": 100`, `"end": 10`)
     expect run_command("tube.json --out out.json").exit_code == 0
     saved = saved_results()
@@ -219,7 +216,7 @@ test "--out saves the cells as the last step left them" with scenarios {
 }
 
 test "the summary gives the largest errors of any accepted step" with scenarios {
-  with_tool(() => {
+  with_tube(() => {
     change_job("\{}", `{"max_iterations": 1, "residual": 10, "energy": 1}`)
     change_job(`"end": 100`, `"end": 10`)
     stdout = run_command("tube.json").stdout
@@ -228,7 +225,7 @@ test "the summary gives the largest errors of any accepted step" with scenarios 
 }
 
 test "a stop says so when the numbers overflow, and shows its last front once" with scenarios {
-  with_tool(() => {
+  with_tube(() => {
     change_job(`"ambient": 110`, `"ambient": 1e200`)
     outcome = run_command("tube.json --out out.json")
     expect outcome.exit_code == 1
@@ -238,7 +235,7 @@ test "a stop says so when the numbers overflow, and shows its last front once" w
 }
 
 test "a stopped run saves the same as one that ends at its last accepted step" with scenarios {
-  with_tool(() => {
+  with_tube(() => {
     change_job("\{}", `{"max_iterations": 1}`)
     expect run_command("tube.json --out out.json").exit_code == 1
     stopped = saved_results()
@@ -251,22 +248,22 @@ test "a stopped run saves the same as one that ends at its last accepted step" w
 }
 
 test "a bad --out is refused before the run" with scenarios {
-  with_tool(() => {
-    expect run_command("tube.json --out ./tube.json") == refusal("--out would overwrite the job")
+  with_tube(() => {
+    expect run_command("tube.json --out ./tube.json") == refused("--out would overwrite the job")
     outcome = run_command("tube.json --out missing/out.json")
     expect outcome.exit_code == 3 and outcome.stdout == ""
   })
 }
 
 test "whatever fails, the results file is the old one or the new one" with scenarios {
-  with_tool(() => {
+  with_tube(() => {
     write_file("out.json", "old")
     check_all_or_nothing("tube.json --out out.json")
   })
 }
 
 test "two runs may save to one file at once" with scenarios {
-  with_tool(() => {
+  with_tube(() => {
     write_file("other.json", tube.replace("2500", "2600"))
     check_concurrent("tube.json --out out.json", "other.json --out out.json")
   })

@@ -2,58 +2,14 @@
 // the results.
 import json
 import math { pi }
-import server/scenarios { CommandResult, read_file, run_command, write_file }
+import server/scenarios { read_file }
 import ./grid { Extent }
-import ./main
 import ./results { Results }
-
-// A ring of metal at its melting point, with its sizes in centimeters.
-fn ring(material: Str, inner: Int, outer: Int, bottom: Int, top: Int) -> Text {
-  """
-    \{ "material": "{material}", "temperature": 660, "shape": \{ "cylinder": \{
-      "inner_radius": {inner}e-2, "radius": {outer}e-2, "bottom": {bottom}e-2, "top": {top}e-2 } } }
-    """
-}
-
-const cold = `{ "ambient": 110, "heat_transfer": 2000 }`
-
-// Cells are 2 cm wide and 1 cm tall. By default, it's a bar with its feeder on top, cooled from
-// below.
-data Case {
-  shrinkage: F64,
-  columns: Int = 1,
-  rows: Int = 4,
-  regions: List<Text> = [ring("casting", 0, 2, 0, 3), ring("feeder", 0, 2, 3, 4)],
-  cooling: Text = `"bottom": ` + cold,
-  end: F64 = 600.0,
-  max_iterations: Int = 30,
-}
-
-fn Case.run(self, options: Str = "") -> CommandResult {
-  write_file(
-    "job.json",
-    """
-      \{
-        "grid": \{ "radius": {2 * @columns}e-2, "height": {@rows}e-2, "columns": {@columns}, "rows": {@rows} },
-        "metal": \{
-          "density": 2500, "latent_heat": 400000, "solidus": 660, "liquidus": 660,
-          "solid": \{ "specific_heat": 1000, "conductivity": 100 },
-          "liquid": \{ "specific_heat": 1000, "conductivity": 100 },
-          "shrinkage": {@shrinkage}
-        },
-        "regions": [{@regions.join(", ")}],
-        "cooling": \{ {@cooling} },
-        "time": \{ "end": {@end}, "report_every": 20, "min_step": 0.4, "max_step": 0.4 },
-        "tolerances": \{ "max_iterations": {@max_iterations} }
-      }
-      """,
-  )
-  run_command("job.json {options}")
-}
+import ./tool { Case, cold_surface, refused, ring_json, with_tool }
 
 // Expects the report of metal that doesn't shrink, then a drawing that's laid out like its last
 // one, and then the lines. `rows` is the right half of the drawing, with repeats left out.
-fn Case.expect_report(self, rows: List<Text>, lines: Str, exit_code: Int = 0) {
+fn Case.expect_cavities(self, rows: List<Text>, lines: Str, exit_code: Int = 0) {
   (plain, outcome) = (Case { ..self, shrinkage: 0.0 }.run(), @run())
   expect outcome.exit_code == exit_code and outcome.stderr == plain.stderr
   added = outcome.stdout.strip_prefix("{plain.stdout}\n") else panic("the earlier lines changed")
@@ -77,10 +33,8 @@ fn Case.expect_report(self, rows: List<Text>, lines: Str, exit_code: Int = 0) {
   expect shown == rows
 }
 
-fn with_tool(scene: fn()) { scenarios.run(main.main, autostart: false, scene) }
-
 test "a feeder that's large enough holds all of the pipe" with scenarios {
-  with_tool(() => Case { shrinkage: 0.05 }.expect_report(["o", "#"], """
+  with_tool(() => Case { shrinkage: 0.05 }.expect_cavities(["o", "#"], """
     Cavities: 0.0 cm3 in the casting, 2.51 cm3 in the feeder.
     Pipe: 2.51 cm3, within r 0.0 to 20.0, z 30.0 to 40.0 mm.
     The pipe stays in the feeder.
@@ -88,7 +42,7 @@ test "a feeder that's large enough holds all of the pipe" with scenarios {
 }
 
 test "a feeder that holds too little lets the pipe into the casting" with scenarios {
-  with_tool(() => Case { shrinkage: 0.3 }.expect_report(["O", "o", "#"], """
+  with_tool(() => Case { shrinkage: 0.3 }.expect_cavities(["O", "o", "#"], """
     Cavities: 2.51 cm3 in the casting, 12.6 cm3 in the feeder.
     Pipe: 15.1 cm3, within r 0.0 to 20.0, z 20.0 to 40.0 mm.
     The pipe takes 2.51 cm3 from the casting.
@@ -96,8 +50,8 @@ test "a feeder that holds too little lets the pipe into the casting" with scenar
 }
 
 test "a feeder that freezes early leaves a cavity at the top of the pocket" with scenarios {
-  cooling = `"top": { "ambient": 110, "heat_transfer": 900 }, "bottom": ` + cold
-  with_tool(() => Case { shrinkage: 0.05, cooling }.expect_report(["o", "#"], """
+  cooling = cold_surface("top", 900) + ", " + cold_surface("bottom", 2000)
+  with_tool(() => Case { shrinkage: 0.05, cooling }.expect_cavities(["o", "#"], """
     Cavities: 1.1 cm3 in the casting, 1.41 cm3 in the feeder.
     Pipe: 1.41 cm3, within r 0.0 to 20.0, z 30.0 to 40.0 mm.
     The pipe stays in the feeder.
@@ -106,20 +60,19 @@ test "a feeder that freezes early leaves a cavity at the top of the pocket" with
 }
 
 test "metal doesn't run up from a feeder that's below the casting" with scenarios {
-  regions: List<Text> = [ring("feeder", 0, 2, 0, 1), ring("casting", 0, 2, 1, 4)]
-  with_tool(
-    () => Case { shrinkage: 0.05, regions, cooling: `"top": ` + cold }.expect_report(["o"], """
-      Cavities: 1.88 cm3 in the casting, 0.628 cm3 in the feeder.
-      Pipe: 2.51 cm3, within r 0.0 to 20.0, z 0.0 to 40.0 mm.
-      The pipe takes 1.88 cm3 from the casting.
-      """)
-  )
+  regions: List<Text> = [ring_json("feeder", 0, 2, 0, 1), ring_json("casting", 0, 2, 1, 4)]
+  cooling = cold_surface("top", 2000)
+  with_tool(() => Case { shrinkage: 0.05, regions, cooling }.expect_cavities(["o"], """
+    Cavities: 1.88 cm3 in the casting, 0.628 cm3 in the feeder.
+    Pipe: 2.51 cm3, within r 0.0 to 20.0, z 0.0 to 40.0 mm.
+    The pipe takes 1.88 cm3 from the casting.
+    """))
 }
 
 test "a run that reaches its end time shows what the top row has given so far" with scenarios {
-  regions: List<Text> = [ring("casting", 0, 4, 0, 2), ring("feeder", 0, 2, 1, 2)]
+  regions: List<Text> = [ring_json("casting", 0, 4, 0, 2), ring_json("feeder", 0, 2, 1, 2)]
   with_tool(
-    () => Case { shrinkage: 0.1, columns: 2, rows: 2, regions, end: 4.0 }.expect_report(
+    () => Case { shrinkage: 0.1, columns: 2, rows: 2, regions, end: 4.0 }.expect_cavities(
       ["o", "#"],
       """
         Cavities: 1.68 cm3 in the casting, 0.559 cm3 in the feeder.
@@ -132,13 +85,13 @@ test "a run that reaches its end time shows what the top row has given so far" w
 
 test "a well keeps its metal once the neck above it is empty" with scenarios {
   regions: List<Text> = [
-    ring("casting", 0, 6, 0, 1),
-    ring("casting", 4, 6, 0, 3),
-    ring("feeder", 0, 2, 2, 3),
-    ring("feeder", 0, 6, 3, 4),
+    ring_json("casting", 0, 6, 0, 1),
+    ring_json("casting", 4, 6, 0, 3),
+    ring_json("feeder", 0, 2, 2, 3),
+    ring_json("feeder", 0, 6, 3, 4),
   ]
   with_tool(
-    () => Case { shrinkage: 0.45, columns: 3, regions, end: 20.0 }.expect_report(
+    () => Case { shrinkage: 0.45, columns: 3, regions, end: 20.0 }.expect_cavities(
       ["O", "F o", " #", "#"],
       """
         Cavities: 30.8 cm3 in the casting, 113.1 cm3 in the feeder.
@@ -151,12 +104,12 @@ test "a well keeps its metal once the neck above it is empty" with scenarios {
 
 test "two arms that are joined below drain together" with scenarios {
   regions: List<Text> = [
-    ring("casting", 0, 6, 0, 1),
-    ring("casting", 4, 6, 0, 3),
-    ring("feeder", 0, 2, 1, 4),
+    ring_json("casting", 0, 6, 0, 1),
+    ring_json("casting", 4, 6, 0, 3),
+    ring_json("feeder", 0, 2, 1, 4),
   ]
   with_tool(
-    () => Case { shrinkage: 0.4, columns: 3, regions, end: 6.0 }.expect_report(
+    () => Case { shrinkage: 0.4, columns: 3, regions, end: 6.0 }.expect_cavities(
       ["O", "o o", "F #", "#"],
       """
         Cavities: 27.2 cm3 in the casting, 18.0 cm3 in the feeder.
@@ -171,11 +124,15 @@ const bar_and_ring = Case {
   shrinkage: 0.06,
   columns: 3,
   rows: 3,
-  regions: [ring("casting", 0, 2, 0, 2), ring("feeder", 0, 2, 2, 3), ring("casting", 4, 6, 0, 2)],
+  regions: [
+    ring_json("casting", 0, 2, 0, 2),
+    ring_json("feeder", 0, 2, 2, 3),
+    ring_json("casting", 4, 6, 0, 2),
+  ],
 }
 
 test "a ring that was never fed leaves the shrinkage of all of its liquid" with scenarios {
-  with_tool(() => bar_and_ring.expect_report(["o", "# o", "# #"], """
+  with_tool(() => bar_and_ring.expect_cavities(["o", "# o", "# #"], """
     Cavities: 7.54 cm3 in the casting, 2.26 cm3 in the feeder.
     Pipe: 2.26 cm3, within r 0.0 to 20.0, z 20.0 to 30.0 mm.
     The pipe stays in the feeder.
@@ -185,7 +142,7 @@ test "a ring that was never fed leaves the shrinkage of all of its liquid" with 
 
 test "a run that stops shows the cavities of its accepted steps" with scenarios {
   with_tool(
-    () => Case { shrinkage: 0.05, max_iterations: 1 }.expect_report(
+    () => Case { shrinkage: 0.05, max_iterations: 1 }.expect_cavities(
       ["o", "#"],
       """
         Cavities: 0.0 cm3 in the casting, 1.32 cm3 in the feeder.
@@ -198,7 +155,7 @@ test "a run that stops shows the cavities of its accepted steps" with scenarios 
 }
 
 test "if nothing freezes, the pipe and each pocket's cavity are empty" with scenarios {
-  with_tool(() => Case { ..bar_and_ring, cooling: "", end: 4.0 }.expect_report(["F", "# #"], """
+  with_tool(() => Case { ..bar_and_ring, cooling: "", end: 4.0 }.expect_cavities(["F", "# #"], """
     Cavities: 0.0 cm3 in the casting, 0.0 cm3 in the feeder.
     Pipe: none.
     Cavity of pocket 1: none.
@@ -206,9 +163,9 @@ test "if nothing freezes, the pipe and each pocket's cavity are empty" with scen
 }
 
 test "a shrinkage of 1 is refused by name" with scenarios {
-  stderr = "moldfront: \"metal.shrinkage\": must be 0 or more, and below 1\n"
   with_tool(() => {
-    expect Case { shrinkage: 1.0 }.run() == CommandResult { exit_code: 2, stderr }
+    expect Case { shrinkage: 1.0 }.run()
+      == refused(`"metal.shrinkage": must be 0 or more, and below 1`)
   })
 }
 
