@@ -78,6 +78,23 @@ test "a pocket is reported even if the run ends within pocket_time of it" with s
   })
 }
 
+test "a stop at a report time shows that row again, once its last pocket is found" with scenarios {
+  with_tube(() => {
+    change_job("\{}", `{"pocket_time": 3, "max_iterations": 1, "residual": 10}`)
+    change_job(`"report_every": 4`, `"report_every": 8.4`)
+    outcome = run_command("tube.json")
+    expect outcome.exit_code == 1 and outcome.stderr.contains("8.40 s: the energy error stayed")
+    expect outcome.stdout.contains("""
+             0.00         0.0        37.7         0.0   r 20.0 to 40.0, z 0.0 to 10.0 mm
+             8.40        84.0        37.7         0.0   r 20.0 to 40.0, z 0.0 to 10.0 mm
+      Pocket 1: cut off from the feeder at 6.125 s
+        place   r 25.0, z 5 mm, within r 20.0 to 30.0, z 0.0 to 10.0 mm
+        volume  15.7 cm3, of which 8.01 cm3 is liquid
+             8.40        84.0         0.0        15.7   r 20.0 to 30.0, z 0.0 to 10.0 mm\n\n
+      """)
+  })
+}
+
 test "--maps draws the front at each report" with scenarios {
   with_tube(() => {
     expect run_command("tube.json").stdout.count("z mm\n") == 1
@@ -136,6 +153,17 @@ test "a job that can't be read or is invalid exits with 2" with scenarios {
     change_job("feeder", "riser")
     expect run_command("tube.json") == refused(`"regions[1]": no material is named "riser"`)
     expect run_command("").exit_code == 2
+  })
+}
+
+test "an outline that crosses itself is refused" with scenarios {
+  with_tube(() => {
+    change_job(
+      `"cylinder": { "inner_radius": 0.02, "radius": 0.03, "bottom": 0, "top": 0.01 }`,
+      `"polygon": [[0, 0], [0.02, 0.01], [0.02, 0], [0, 0.01]]`,
+    )
+    expect run_command("tube.json")
+      == refused(`"regions[0]": has edges that cross, so check the order of its corners`)
   })
 }
 
@@ -250,6 +278,8 @@ test "a stopped run saves the same as one that ends at its last accepted step" w
 test "a bad --out is refused before the run" with scenarios {
   with_tube(() => {
     expect run_command("tube.json --out ./tube.json") == refused("--out would overwrite the job")
+    expect run_command("tube.json --out tube.json") == refused("--out would overwrite the job")
+    expect read_file("tube.json") == tube.utf8()
     outcome = run_command("tube.json --out missing/out.json")
     expect outcome.exit_code == 3 and outcome.stdout == ""
   })
