@@ -2,10 +2,9 @@
 // it, so none is ever cut off from the feeder.
 import ./cavities { Cavity }
 import ./grid { Grid }
-import ./job { Cooling, Job, Region, Surface, Timing }
+import ./job { Cooling, Job, Surface, Timing }
 import ./materials { Metal, MoldMaterial }
-import ./samples { aluminum }
-import ./shapes { Cylinder }
+import ./samples { aluminum, round_region }
 import ./simulation { Simulation }
 
 // The metal has the inner half of the columns, and the feeder the top quarter of the rows.
@@ -20,20 +19,17 @@ data Bar {
   report_every: F64 = 600.0,
 }
 
-fn cylinder(material: Str, temperature: F64, radius: F64, bottom: F64, top: F64) -> Region {
-  Region { material, temperature, shape: :cylinder(Cylinder { radius, bottom, top }) }
-}
-
 fn Bar.job(self) -> Job {
   sand = MoldMaterial { density: 1550.0, specific_heat: 1050.0, conductivity: 0.7 }
+  (radius, joint) = (@diameter / 2.0, 0.75 * @height)
   Job {
     grid: Grid { radius: @diameter, height: @height, columns: @columns, rows: @rows },
     metal: Metal { ..aluminum, liquidus: @liquidus, shrinkage: 0.03 },
     mold_materials: Map.of_pairs([("sand", sand)]),
     regions: [
-      cylinder("sand", 25.0, @diameter, 0.0, @height),
-      cylinder("casting", 730.0, @diameter / 2.0, 0.0, 0.75 * @height),
-      cylinder("feeder", @feeder_degrees, @diameter / 2.0, 0.75 * @height, @height),
+      round_region("sand", radius: @diameter, top: @height, temperature: 25.0),
+      round_region("casting", radius, top: joint, temperature: 730.0),
+      round_region("feeder", radius, top: @height, bottom: joint, temperature: @feeder_degrees),
     ],
     cooling: Cooling { side: Surface { ambient: 25.0, heat_transfer: 10.0 } },
     time: Timing { end: 1e5, report_every: @report_every, max_step: @max_step },

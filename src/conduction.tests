@@ -1,10 +1,10 @@
-import math { dot, pi }
+import math { pi }
+import ./gauge { Setting, measured_area }
 import ./grid { Face, Grid }
 import ./job { Change, Cooling, Job }
-import ./layout { Role }
 import ./materials { MoldMaterial }
-import ./samples { drawn, iron, region_of, sand, spray }
-import ./shapes { Cylinder, Shape, Sphere }
+import ./samples { drawn, sand, spray }
+import ./shapes { Shape, Sphere }
 
 fn network_of(job: Job) -> Network {
   layout = Layout(job)
@@ -82,27 +82,7 @@ fn Body.area(self) -> F64 {
 
 fn meters(millimeters: Int) -> F64 { F64(millimeters) / 1000.0 }
 
-table Setting | body: Str | role: Role | around: Str? {
-  in_air      | "casting" | :casting   | none
-  in_mold     | "casting" | :casting   | "iron"
-  as_core     | "iron"    | :mold      | "casting"
-}
-
-// The surface passes 1 W/m²K, and all else conducts so well that it doesn't count.
 test "heat leaves any body through its true area, to within 2%" (body: Body, setting: Setting) {
-  air = Surface { ambient: 0.0, heat_transfer: 1.0 }
-  var job = Job { ..drawn(["CF"]), cooling: Cooling { top: air, side: air, bottom: air } }
-  job.grid = Grid { radius: 0.064, height: 0.124, columns: 256, rows: 496 }
-  job.mold_materials["iron"] = MoldMaterial { ..iron, contact_resistance: 1.0 }
-  corner = Cylinder { inner_radius: 0.063, radius: 0.064, bottom: 0.0, top: 0.001 }
-  job.regions = [region_of(setting.body, body.shape()), region_of("feeder", :cylinder(corner))]
-  if setting.around is some(material) {
-    block = Cylinder { radius: 0.064, bottom: 0.0, top: 0.124 }
-    job.regions.insert(0, region_of(material, :cylinder(block)))
-  }
-
-  layout = Layout(job)
-  temperatures = layout.roles.map(role => if role == setting.role { 1.0 } else { 0.0 })
-  watts = -dot(Network(layout, layout.start_enthalpy, 0.0).inflows(temperatures), temperatures)
-  expect (watts / body.area()).is_near(1.0, 0.02)
+  grid = Grid { radius: 0.064, height: 0.124, columns: 256, rows: 496 }
+  expect (measured_area(body.shape(), grid, setting) / body.area()).is_near(1.0, 0.02)
 }

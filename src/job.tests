@@ -1,12 +1,13 @@
 const wheel: [u8] = embed "../examples/wheel.json"
 
-fn refusal_of(text: Str) -> Text {
+fn parse_refusal(text: Str) -> Text {
   _ = parse(text) catch e { return e.message }
   "accepted"
 }
 
-fn refusal(original: Str, replacement: Str) -> Text {
-  refusal_of(wheel.utf8_lossy().replace(original, replacement))
+// The refusal of the wheel, once some of its text is replaced.
+fn wheel_refusal(original: Str, replacement: Str) -> Text {
+  parse_refusal(wheel.utf8_lossy().replace(original, replacement))
 }
 
 test "a job is read, with defaults for what it leaves out" {
@@ -16,25 +17,26 @@ test "a job is read, with defaults for what it leaves out" {
 }
 
 test "a mistake is refused by name" {
-  expect refusal("7400", "0") == `"metal.density": must be above 0`
-  expect refusal("7400", each("1e999", `"NaN"`, `"Infinity"`)).contains("metal.density")
-  expect refusal("1450", "1600").contains("has its solidus above its liquidus")
-  expect refusal("1560", "-300").contains("regions[2].temperature")
-  expect refusal("emissivity", "emisivity").contains("line 27: emisivity isn't allowed")
-  expect refusal(`"columns": 76`, `"columns": 0`).contains("grid.columns")
-  expect refusal(`"max_step": 2`, `"min_step": 2`).contains("has its min_step above its max_step")
-  expect refusal(`"top": 0.08`, `"top": 0.05`).contains("bottom < top")
-  expect refusal(`"end": 7200,`, "").contains("time.end")
+  expect wheel_refusal("7400", "0") == `"metal.density": must be above 0`
+  expect wheel_refusal("7400", each("1e999", `"NaN"`, `"Infinity"`)).contains("metal.density")
+  expect wheel_refusal("1450", "1600").contains("has its solidus above its liquidus")
+  expect wheel_refusal("1560", "-300").contains("regions[2].temperature")
+  expect wheel_refusal("emissivity", "emisivity").contains("line 27: emisivity isn't allowed")
+  expect wheel_refusal(`"columns": 76`, `"columns": 0`).contains("grid.columns")
+  expect wheel_refusal(`"max_step": 2`, `"min_step": 2`)
+    .contains("has its min_step above its max_step")
+  expect wheel_refusal(`"top": 0.08`, `"top": 0.05`).contains("bottom < top")
+  expect wheel_refusal(`"end": 7200,`, "").contains("time.end")
 }
 
 test "a number outside its range is refused by name" {
-  expect refusal(`"emissivity": 0.8`, `"emissivity": ` + each("80", "-0.1"))
+  expect wheel_refusal(`"emissivity": 0.8`, `"emissivity": ` + each("80", "-0.1"))
     == `"cooling.top.emissivity": must be from 0 to 1`
-  expect refusal(`"heat_transfer": 5`, `"heat_transfer": -5`)
+  expect wheel_refusal(`"heat_transfer": 5`, `"heat_transfer": -5`)
     == `"cooling.bottom.heat_transfer": must be 0 or more`
-  expect refusal(`"residual": 1e-6`, `"max_iterations": 0`)
+  expect wheel_refusal(`"residual": 1e-6`, `"max_iterations": 0`)
     == `"tolerances.max_iterations": must be 1 or more`
-  expect refusal(`"time":`, `"liquid_cutoff": ` + each("1", "-0.1") + `, "time":`)
+  expect wheel_refusal(`"time":`, `"liquid_cutoff": ` + each("1", "-0.1") + `, "time":`)
     == `"liquid_cutoff": must be 0 or more, and below 1`
 }
 
@@ -42,16 +44,16 @@ test "shrinkage is 0 unless it's given, and has to be 0 or more and below 1" {
   expect parse(wheel.utf8_lossy()).metal.shrinkage == 0.03
   expect parse(wheel.utf8_lossy().replace(`"shrinkage": 0.03,`, "")).metal.shrinkage == 0.0
   given = `"shrinkage": 0.03`
-  expect refusal(given, `"shrinkage": ` + each("0", "0.999")) == "accepted"
-  expect refusal(given, `"shrinkage": ` + each("1", "3", "-0.01"))
+  expect wheel_refusal(given, `"shrinkage": ` + each("0", "0.999")) == "accepted"
+  expect wheel_refusal(given, `"shrinkage": ` + each("1", "3", "-0.01"))
     == `"metal.shrinkage": must be 0 or more, and below 1`
-  expect refusal(given, `"shrinkage": ` + each("null", `"NaN"`)).contains("metal.shrinkage")
+  expect wheel_refusal(given, `"shrinkage": ` + each("null", `"NaN"`)).contains("metal.shrinkage")
 }
 
 const open_top = `"heat_transfer": 12,`
 
 fn with_changes(changes: Str) -> Text { "{open_top} \"changes\": [{changes}]," }
-fn refusal_of_changes(changes: Str) -> Text { refusal(open_top, with_changes(changes)) }
+fn refusal_of_changes(changes: Str) -> Text { wheel_refusal(open_top, with_changes(changes)) }
 fn cover_at(at: Str) -> Text { `{ "ambient": 25, "heat_transfer": 5, "at": ` + "{at} }" }
 
 test "each change has to be after 0, and after the one before it" {
@@ -91,8 +93,8 @@ test "a surface has each change's values from its time on, and carries nothing o
 }
 
 test "a field or a mold material that's given twice is refused" {
-  expect refusal("7400", `7400, "density": 7000`) == `"metal.density": appears twice`
-  expect refusal(`"sleeve": {`, `"sand": {`).contains("appears twice")
+  expect wheel_refusal("7400", `7400, "density": 7000`) == `"metal.density": appears twice`
+  expect wheel_refusal(`"sleeve": {`, `"sand": {`).contains("appears twice")
 }
 
 // None is a name that a job has, or is near one.
@@ -113,11 +115,11 @@ test "an unknown or repeated field is named, first or last in any object" {
   text = wheel.utf8_lossy().replace(open_top, with_changes(cover_at("90")))
   name = odd_name()
   for (open, close) in objects_in(text) {
-    expect refusal_of("{text[..open + 1]}\"{name}\": 0,{text[open + 1..]}").contains(name)
-    expect refusal_of("{text[..close]}, \"{name}\": 0{text[close..]}").contains(name)
+    expect parse_refusal("{text[..open + 1]}\"{name}\": 0,{text[open + 1..]}").contains(name)
+    expect parse_refusal("{text[..close]}, \"{name}\": 0{text[close..]}").contains(name)
 
     first = text[open..].split('"').get(1) else panic("an object has a field")
-    repeated = refusal_of("{text[..close]}, {text[open + 1..]}")
+    repeated = parse_refusal("{text[..close]}, {text[open + 1..]}")
     expect repeated.contains(first) and repeated.contains("appears twice")
   }
 }
@@ -125,7 +127,7 @@ test "an unknown or repeated field is named, first or last in any object" {
 test "an unknown shape is named, and so is its region" {
   name = odd_name()
   shape = each("\{ \"{name}\": \{ \"radius\": 1 } }", "\"{name}\"")
-  message = refusal(`{ "cylinder": { "radius": 0.11, "bottom": 0.06, "top": 0.08 } }`, shape)
+  message = wheel_refusal(`{ "cylinder": { "radius": 0.11, "bottom": 0.06, "top": 0.08 } }`, shape)
   expect message.contains(name) and message.contains("regions[3].shape")
   expect message.contains("must be cylinder, sphere or polygon")
 }
@@ -140,7 +142,7 @@ test "a faulty mold material is named, and so is its line" {
     `"densty": 1`,
     `"colour": 1`,
   )
-  message = refusal(`"sleeve": {`, "\"{name}\": \{ {fields} }, \"sleeve\": \{")
+  message = wheel_refusal(`"sleeve": {`, "\"{name}\": \{ {fields} }, \"sleeve\": \{")
   expect message.contains("mold_materials.{name}.") and message.contains("line 10")
 }
 

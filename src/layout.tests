@@ -1,25 +1,21 @@
 import ./grid { Grid }
 import ./job { Cooling, Region }
-import ./samples { drawn, region_of, sand, spray }
+import ./samples { drawn, region_of, round_region, sand, spray }
 import ./shapes { Corners, Cylinder, Shape, Sphere }
 
-fn block(material: Str, radius: F64) -> Region {
-  region_of(material, :cylinder(Cylinder { radius, bottom: 0.0, top: 0.01 }))
-}
-
-fn refusal(job: Job) -> Text {
+fn layout_refusal(job: Job) -> Text {
   _ = Layout(job) catch e { return e.message }
   "accepted"
 }
 
-fn refusal_of(region: Region) -> Text {
+fn refusal_with_region(region: Region) -> Text {
   job = drawn(["CF."])
-  refusal(Job { ..job, regions: job.regions + [region] })
+  layout_refusal(Job { ..job, regions: job.regions + [region] })
 }
 
 test "a later region covers an earlier one" {
   var job = drawn(["CF."])
-  job.regions.insert(0, block("sand", 0.03))
+  job.regions.insert(0, round_region("sand", radius: 0.03, top: 0.01))
   expect Layout(job).roles == [:casting, :feeder, :mold]
 }
 
@@ -47,45 +43,45 @@ test "a face on a slope counts for the cosine of its angle with the later region
   }
 
   // A block that covers the slope's upper part meets it on the level.
-  block_above = Cylinder { radius: 0.02, bottom: 0.01, top: 0.04 }
-  job.regions.push(region_of("sand", :cylinder(block_above)))
+  job.regions.push(round_region("sand", radius: 0.02, top: 0.04, bottom: 0.01))
   expect Layout(job).contact_shares[(1, Face.top)] == 1.0
 }
 
 test "a region that can't be simulated as written is refused" {
-  expect refusal_of(block("snad", 0.01)) == `"regions[2]": no material is named "snad"`
-  expect refusal_of(block("sand", 0.04)) == `"regions[2]": reaches outside the grid`
-  expect refusal_of(block("sand", 0.001)).starts_with(`"regions[2]": has no cell`)
-  expect refusal_of(block("sand", 0.01)).starts_with(`"regions[0]": has no cell`)
-  expect refusal_of(Region { ..block("sand", 0.01), temperature: 1e308 }).contains("heat content")
+  expect refusal_with_region(round_region("snad", radius: 0.01, top: 0.01))
+    == `"regions[2]": no material is named "snad"`
+  expect refusal_with_region(round_region("sand", radius: 0.04, top: 0.01))
+    == `"regions[2]": reaches outside the grid`
+  expect refusal_with_region(round_region("sand", radius: 0.001, top: 0.01))
+    .starts_with(`"regions[2]": has no cell`)
+  expect refusal_with_region(round_region("sand", radius: 0.01, top: 0.01))
+    .starts_with(`"regions[0]": has no cell`)
+  expect refusal_with_region(round_region("sand", radius: 0.01, top: 0.01, temperature: 1e308))
+    .contains("heat content")
 }
 
 test "a mold material whose heat overflows is named" {
   var job = drawn(["CFs"])
   job.mold_materials["sand"].density = 1e308
-  expect refusal(job).starts_with(`"regions[2]": its heat content`)
-    and refusal(job).contains("sand")
+  expect layout_refusal(job).starts_with(`"regions[2]": its heat content`)
+    and layout_refusal(job).contains("sand")
 }
 
 test "a job needs a casting and a feeder, whose names are reserved" {
-  expect refusal(drawn(["Cs"])) == `"regions": needs one whose material is "feeder"`
-  expect refusal(drawn(["Fs"])) == `"regions": needs one whose material is "casting"`
-  expect refusal(Job { ..drawn(["CF"]), mold_materials: Map.of_pairs([("feeder", sand)]) })
+  expect layout_refusal(drawn(["Cs"])) == `"regions": needs one whose material is "feeder"`
+  expect layout_refusal(drawn(["Fs"])) == `"regions": needs one whose material is "casting"`
+  expect layout_refusal(Job { ..drawn(["CF"]), mold_materials: Map.of_pairs([("feeder", sand)]) })
     == `a mold material can't be named "feeder"`
 }
 
 test "a cone that's drawn against the slope of its mold leaves no gap" {
   cone: Corners = [(0.0, 0.0), (0.1, 0.1), (0.0, 0.1)]
   mold: Corners = [(0.0, 0.0), (0.1, 0.0), (0.1, 0.1)]
-  feeder = Cylinder { radius: 0.1, bottom: 0.1, top: 0.12 }
+  feeder = round_region("feeder", radius: 0.1, top: 0.12, bottom: 0.1)
   job = Job {
     ..drawn(["CF"]),
     grid: Grid { radius: 0.1, height: 0.12, columns: 50, rows: 60 },
-    regions: [
-      region_of("sand", :polygon(mold)),
-      region_of("casting", :polygon(cone)),
-      region_of("feeder", :cylinder(feeder)),
-    ],
+    regions: [region_of("sand", :polygon(mold)), region_of("casting", :polygon(cone)), feeder],
   }
 
   expect Layout(job).materials.count(material => material is none) == 0
@@ -104,11 +100,11 @@ fn lattice_polygon(corners: [(Int, Int)], cell: Microns) -> Shape {
 
 fn lattice_job(shape: Shape, cell: Microns) -> Job {
   (side, height) = (lattice_length(24, cell), lattice_length(26, cell))
-  feeder = Cylinder { radius: side, bottom: side, top: height }
+  feeder = round_region("feeder", radius: side, top: height, bottom: side)
   Job {
     ..drawn(["CF"]),
     grid: Grid { radius: side, height, columns: 12, rows: 13 },
-    regions: [region_of("casting", shape), region_of("feeder", :cylinder(feeder))],
+    regions: [region_of("casting", shape), feeder],
   }
 }
 
@@ -154,14 +150,15 @@ test "a drawing gets the same cells at any scale" (lengths: [HalfCells; 6], cell
 
 test "a polygon with two corners in the wrong order is refused" {
   bow_tie: Corners = [(0.0, 0.0), (0.08, 0.0), (0.0, 0.1), (0.08, 0.1)]
-  feeder = Cylinder { radius: 0.1, bottom: 0.1, top: 0.2 }
+  feeder = round_region("feeder", radius: 0.1, top: 0.2, bottom: 0.1)
   job = Job {
     ..drawn(["CF"]),
     grid: Grid { radius: 0.1, height: 0.2, columns: 20, rows: 40 },
-    regions: [region_of("casting", :polygon(bow_tie)), region_of("feeder", :cylinder(feeder))],
+    regions: [region_of("casting", :polygon(bow_tie)), feeder],
   }
 
-  expect refusal(job) == `"regions[0]": has edges that cross, so check the order of its corners`
+  expect layout_refusal(job)
+    == `"regions[0]": has edges that cross, so check the order of its corners`
 }
 
 // Solves in whole numbers for a point that's strictly between the ends of both edges.
@@ -183,6 +180,6 @@ test "a polygon is refused for its outline exactly when two edges cross" (
   corners = outline.map(((r, z)) => (1 + 5 * r, 3 + 5 * z))
   edges = List.filled_by(corners.size, at => (corners[at], corners[(at + 1) % corners.size]))
   crosses = edges.any(((a, b)) => edges.any(((c, d)) => meet_inside(a, b, c, d)))
-  message = refusal(lattice_job(lattice_polygon(corners, cell), cell))
+  message = layout_refusal(lattice_job(lattice_polygon(corners, cell), cell))
   expect message.contains("has edges that cross") == crosses
 }

@@ -1,6 +1,5 @@
-import ./job { Cooling, Job, Region }
-import ./samples { drawn, finished, spray }
-import ./shapes { Cylinder }
+import ./job { Cooling, Job }
+import ./samples { drawn, finished, round_region, spray }
 
 test "the front is drawn on both sides of the axis" {
   var job = drawn(["CCFs"])
@@ -30,18 +29,6 @@ test "a digit is the tenth of the run in which its cell froze" {
   expect rows.chunks_by(mark => mark).map(same => same[0]).join("") == "49 0"
 }
 
-// Its sizes are in millimeters.
-fn ring(material: Str, inner: Int, outer: Int, bottom: Int, top: Int) -> Region {
-  shape = Cylinder {
-    inner_radius: F64(inner) / 1e3,
-    radius: F64(outer) / 1e3,
-    bottom: F64(bottom) / 1e3,
-    top: F64(top) / 1e3,
-  }
-
-  Region { material, temperature: 660.0, shape: :cylinder(shape) }
-}
-
 fn right_half(picture: Str) -> List<Text> {
   picture.lines().filter_map(line => line.cut('|').1.map(half => copy half))
 }
@@ -51,14 +38,18 @@ test "a web and a fin that are one cell thick are drawn, in sand or in the air" 
   job.grid = Grid { radius: 0.068, height: 0.032, columns: 68, rows: 32 }
   job.metal.shrinkage = 0.03
   job.regions = [
-    ring("casting", 0, 10, 8, 24),
-    ring("casting", 0, 60, 12, 13),
-    ring("casting", 56, 64, 4, 24),
-    ring("casting", 40, 41, 13, 28),
-    ring("feeder", 0, 10, 24, 29),
+    round_region("casting", radius: 0.01, top: 0.024, bottom: 0.008),
+    round_region("casting", radius: 0.06, top: 0.013, bottom: 0.012),
+    round_region("casting", radius: 0.064, top: 0.024, bottom: 0.004, inner_radius: 0.056),
+    round_region("casting", radius: 0.041, top: 0.028, bottom: 0.013, inner_radius: 0.04),
+    round_region("feeder", radius: 0.01, top: 0.029, bottom: 0.024),
   ]
   around = each(".", " ")
-  if around == "." { job.regions.insert(0, ring("sand", 0, 68, 0, 32)) }
+  if around == "." {
+    job.regions.insert(0, round_region("sand", radius: 0.068, top: 0.032))
+  }
+
+  for edit region in job.regions { region.temperature = 660.0 }
   parts = [
     "FFFFF.............................",
     "FFFFF...............#.............",

@@ -1,12 +1,11 @@
 // Surfaces with ribs, which have more area than smooth ones however few of them the cells show.
-import math { dot, pi }
-import ./conduction { Network }
+import math { pi }
+import ./gauge { Setting, measured_area }
 import ./grid { Grid }
 import ./job { Cooling, Job, Region, Surface, Timing }
-import ./layout { Layout, Role }
 import ./materials { MoldMaterial }
 import ./quantities { NonNegative }
-import ./samples { aluminum, drawn, finished, iron, region_of }
+import ./samples { aluminum, finished, round_region }
 import ./shapes { Corners, Cylinder, Shape }
 
 const smooth_bar = Shape.cylinder(Cylinder { radius: 0.02, bottom: 0.0, top: 0.06 })
@@ -23,22 +22,20 @@ fn ribbed_bar() -> Shape {
 
 fn freezing_time(bar: Shape, rows: Int, is_in_die: Bool) -> F64 {
   air = Surface { ambient: 25.0, heat_transfer: 100.0 }
-  core = Cylinder { radius: 0.005, bottom: 0.0, top: 0.06 }
   var job = Job {
     grid: Grid { radius: 0.025, height: 0.06, columns: rows * 5 / 12, rows },
     metal: aluminum,
     regions: [
       Region { material: "casting", temperature: 730.0, shape: bar },
-      Region { material: "feeder", temperature: 730.0, shape: :cylinder(core) },
+      round_region("feeder", radius: 0.005, top: 0.06, temperature: 730.0),
     ],
     cooling: Cooling { top: air, side: air, bottom: air },
     time: Timing { end: 7200.0, report_every: 600.0 },
   }
 
   if is_in_die {
-    die = Cylinder { radius: 0.06, bottom: 0.0, top: 0.06 }
     (job.grid.radius, job.grid.columns, job.cooling) = (0.06, rows, Cooling {})
-    job.regions.insert(0, Region { material: "die", temperature: 25.0, shape: :cylinder(die) })
+    job.regions.insert(0, round_region("die", radius: 0.06, top: 0.06, temperature: 25.0))
     job.mold_materials["die"] = MoldMaterial {
       density: 7200.0,
       specific_heat: 550.0,
@@ -69,12 +66,6 @@ table Depth | cells: F64 {
   deep      | 3.0
 }
 
-table Setting | body: Str | role: Role | around: Str? {
-  in_air      | "casting" | :casting   | none
-  in_mold     | "casting" | :casting   | "iron"
-  as_core     | "iron"    | :mold      | "casting"
-}
-
 // The area of an outline that's turned about the axis.
 fn turned_area(corners: [(F64, F64)]) -> F64 {
   List
@@ -85,23 +76,10 @@ fn turned_area(corners: [(F64, F64)]) -> F64 {
     .sum()
 }
 
-// The surface passes 1 W/m²K, and all else conducts so well that it doesn't count. Cells are 1 mm.
-fn cooled_area(corners: [(F64, F64)], setting: Setting) -> F64 {
-  air = Surface { ambient: 0.0, heat_transfer: 1.0 }
-  var job = Job { ..drawn(["CF"]), cooling: Cooling { top: air, side: air, bottom: air } }
-  job.grid = Grid { radius: 0.13, height: 0.085, columns: 130, rows: 85 }
-  job.mold_materials["iron"] = MoldMaterial { ..iron, contact_resistance: 1.0 }
+// Cells are 1 mm.
+fn polygon_area(corners: [(F64, F64)], setting: Setting) -> F64 {
   shape = Shape.polygon(corners.map(((r, z)) => (NonNegative(r), NonNegative(z))))
-  corner = Cylinder { radius: 0.001, bottom: 0.0, top: 0.001 }
-  job.regions = [region_of(setting.body, shape), region_of("feeder", :cylinder(corner))]
-  if setting.around is some(material) {
-    block = Cylinder { radius: 0.13, bottom: 0.0, top: 0.085 }
-    job.regions.insert(0, region_of(material, :cylinder(block)))
-  }
-
-  layout = Layout(job)
-  temperatures = layout.roles.map(role => if role == setting.role { 1.0 } else { 0.0 })
-  -dot(Network(layout, layout.start_enthalpy, 0.0).inflows(temperatures), temperatures)
+  measured_area(shape, Grid { radius: 0.13, height: 0.085, columns: 130, rows: 85 }, setting)
 }
 
 // The body is a ring whose section is a tilted plank, 64 by 12 cells, with ribs on one long side.
@@ -134,7 +112,7 @@ test "ribs of any size, on any slope, have from the smooth area to their true on
     )
   }) else panic("expected two outlines")
 
-  area = cooled_area(ribbed, setting)
-  expect area / cooled_area(smooth, setting) >= 0.98
+  area = polygon_area(ribbed, setting)
+  expect area / polygon_area(smooth, setting) >= 0.98
   expect area / turned_area(ribbed) <= 1.02
 }

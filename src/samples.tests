@@ -72,6 +72,18 @@ pub fn region_of(material: Str, shape: Shape) -> Region {
   Region { material, temperature: 20.0, shape }
 }
 
+// A cylinder, or a tube if it has an inner radius. Its sizes are in meters.
+pub fn round_region(
+  material: Str,
+  radius: F64,
+  top: F64,
+  bottom: F64 = 0.0,
+  inner_radius: F64 = 0.0,
+  temperature: F64 = 20.0,
+) -> Region {
+  Region { material, temperature, shape: :cylinder(Cylinder { radius, inner_radius, bottom, top }) }
+}
+
 fn cm(count: Int) -> F64 { F64(count) / 100.0 }
 
 pub fn finished(job: Job) -> Simulation {
