@@ -27,7 +27,7 @@ pub type Cavities {
 pub fn Cavities.new(layout: Layout, log: PocketLog) -> Cavities {
   fractions = layout.start_enthalpy.map(enthalpy => layout.metal.liquid_fraction(enthalpy))
   liquid = List<Volume>.filled_by(fractions.size, cell => {
-    if log.liquid[cell] { layout.grid.volume(cell) * fractions[cell] } else { 0.0 }
+    if log.liquid_now[cell] { layout.grid.volume(cell) * fractions[cell] } else { 0.0 }
   })
 
   var cavities = Cavities {
@@ -51,7 +51,7 @@ pub fn Cavities.note_check(edit self, layout: Layout, log: PocketLog, group: Gro
   // Cells that have fallen to the cutoff freeze all that they hold before they leave their body.
   for body in @bodies {
     edit hollows = if body.pocket is some(at) { @pockets[at] } else { @pipe }
-    @melt.freeze(body.tiers, edit hollows, cell => if log.liquid[cell] {
+    @melt.freeze(body.tiers, edit hollows, cell => if log.liquid_now[cell] {
       0.0
     } else {
       F64.infinity()
@@ -91,7 +91,7 @@ fn Cavities.cool(edit self, layout: Layout, enthalpy: fn(Size) -> F64) {
 // A body that isn't fed is a new pocket, or else goes on as the earliest pocket that it has cells
 // of.
 fn Cavities.find_bodies(edit self, layout: Layout, log: PocketLog) {
-  var pocket_of = List<Size?>.filled(log.liquid.size, none)
+  var pocket_of = List<Size?>.filled(log.liquid_now.size, none)
   for body in @bodies {
     for tier in body.tiers {
       for cell in tier.cells { pocket_of[cell] = body.pocket }
@@ -103,7 +103,7 @@ fn Cavities.find_bodies(edit self, layout: Layout, log: PocketLog) {
     @pockets.push(Map())
   }
 
-  @bodies = paths.bodies(layout.grid.columns, log.liquid).map(cells => Body {
+  @bodies = paths.bodies(layout.grid.columns, log.liquid_now).map(cells => Body {
     tiers: tiers_of(layout.grid.columns, cells),
     pocket: if log.tracker.fed[cells[0]] {
       none

@@ -134,7 +134,7 @@ test "in any mold, shrinkage changes no heat, step, path or pocket" (mold: AnyMo
   run = finished(job)
   expect run.stepper.heat == plain.stepper.heat and run.stepper.steps == plain.stepper.steps
   expect run.log.pockets == plain.log.pockets and run.frozen_at == plain.frozen_at
-  expect run.log.tracker.liquid == plain.log.tracker.liquid
+  expect run.log.tracker.liquid_at_check == plain.log.tracker.liquid_at_check
   expect run.log.tracker.fed == plain.log.tracker.fed
 }
 

@@ -31,13 +31,13 @@ pub fn Melt.freeze(edit self, tiers: [Tier], edit hollows: Hollows, growth: fn(S
   claim gains_no_liquid(old self, self)
   claim refills_nothing(old hollows, hollows)
 
-  var surfaces = @surfaces(tiers)
+  var highest = @highest_with_liquid(tiers)
   for row in tiers.chunks_by(tier => tier.row) {
     invariant keeps_outside(tiers, old self, self, old hollows, hollows)
 
     solids = row.map(tier => tier.cells.map(cell => min(growth(cell), @liquid[cell])))
     losses = solids.map(each => each.sum() * @loss_per_solid())
-    unfed_shares = @feed(tiers, row, losses, edit surfaces, edit hollows)
+    unfed_shares = @feed(tiers, row, losses, edit highest, edit hollows)
     for at, tier in row {
       invariant keeps_outside(tiers, old self, self, old hollows, hollows)
 
@@ -47,20 +47,20 @@ pub fn Melt.freeze(edit self, tiers: [Tier], edit hollows: Hollows, growth: fn(S
 }
 
 // For each tier, the highest one that holds liquid, of itself and those that it leads up to.
-fn Melt.surfaces(self, tiers: [Tier]) -> List<Size?> {
-  var surfaces = List<Size?>.filled(tiers.size, none)
+fn Melt.highest_with_liquid(self, tiers: [Tier]) -> List<Size?> {
+  var highest = List<Size?>.filled(tiers.size, none)
   for at, tier in reverse tiers {
-    if giver_of(tier, surfaces) is some(higher) {
-      surfaces[at] = higher
+    if giver_of(tier, highest) is some(higher) {
+      highest[at] = higher
     } else if tier.cells.any(cell => @liquid[cell] > 0.0) {
-      surfaces[at] = at
+      highest[at] = at
     }
   }
 
-  surfaces
+  highest
 }
 
-fn giver_of(tier: Tier, surfaces: [Size?]) -> Size? { surfaces[try tier.above] }
+fn giver_of(tier: Tier, highest: [Size?]) -> Size? { highest[try tier.above] }
 
 // Makes up the losses of one row's tiers, and returns the share of each that couldn't be. Tiers
 // that have the same giver get the same share of what they lack.
@@ -69,7 +69,7 @@ fn Melt.feed(
   tiers: [Tier],
   row: [Tier],
   losses: [F64],
-  edit surfaces: List<Size?>,
+  edit highest: List<Size?>,
   edit hollows: Hollows,
 ) -> List<F64> {
   claim gains_no_liquid(old self, self) and refills_nothing(old hollows, hollows)
@@ -77,14 +77,14 @@ fn Melt.feed(
 
   var unfed = losses.map(loss => if loss > 0.0 { 1.0 } else { 0.0 })
   for at, tier in row {
-    while unfed[at] > rounding and giver_of(tier, surfaces) is some(giver) {
+    while unfed[at] > rounding and giver_of(tier, highest) is some(giver) {
       takers = List<Size>
         .filled_by(row.size, other => other)
-        .filter(other => giver_of(row[other], surfaces) == giver)
+        .filter(other => giver_of(row[other], highest) == giver)
       wanted = takers.sum(taker => unfed[taker] * losses[taker])
       missing = @drain(tiers[giver].cells, wanted, edit hollows)
       for taker in takers { unfed[taker] *= missing / wanted }
-      if missing > 0.0 { surfaces = @surfaces(tiers) }
+      if missing > 0.0 { highest = @highest_with_liquid(tiers) }
     }
   }
 

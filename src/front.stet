@@ -16,7 +16,7 @@ pub data Front {
 
 pub fn Front.new(run: Simulation) -> Front {
   grid = run.layout.grid
-  liquid = run.metal_cells.filter(cell => run.log.tracker.liquid[cell])
+  liquid = run.metal_cells.filter(cell => run.log.tracker.liquid_at_check[cell])
   solid_volume = run.metal_cells.sum(cell => {
     grid.volume(cell) * (1.0 - run.layout.metal.liquid_fraction(run.stepper.heat.enthalpy[cell]))
   })
@@ -34,7 +34,7 @@ pub fn Front.new(run: Simulation) -> Front {
 fn front_point(run: Simulation, liquid_cell: Size, face: Face) -> Point? {
   grid = run.layout.grid
   other = try grid.neighbor(liquid_cell, face)
-  if run.log.tracker.liquid[other] or not run.layout.roles[other].is_metal { return none }
+  if run.log.tracker.liquid_at_check[other] or not run.layout.roles[other].is_metal { return none }
   (near, far) = (grid.center(liquid_cell), grid.center(other))
   Point { r: (near.r + far.r) / 2.0, z: (near.z + far.z) / 2.0 }
 }

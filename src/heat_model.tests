@@ -108,7 +108,7 @@ fn Books.inflow(edit self, cell: Size, material: Material, out: Int, up: Int) ->
   (was, now) = (degrees(material, @before[cell]), degrees(material, @after[cell]))
   if 0 <= column < columns and 0 <= row < rows {
     other = row * columns + column
-    if @layout.roles[other] is :cavity { return 0.0 }
+    if @layout.roles[other] is :sealed { return 0.0 }
     if @layout.materials[other] is some(beyond) {
       resistance = half_resistance(material, @before[cell], degrees(beyond, @before[other]))
         + half_resistance(beyond, @before[other], was)

@@ -1,17 +1,21 @@
 // Draws a job's regions on its grid.
+import json { Json }
 import ./grid { Face, Grid }
 import ./job { Cooling, InvalidJob, Job }
 import ./materials { Material, Metal }
 import ./paths { reachable }
 
-// Air is open to the surroundings. A cavity is empty space that isn't, and carries no heat.
+// Air is open to the surroundings. Sealed space is empty too, but isn't open, and carries no heat.
 pub table Role | is_metal: Bool {
   air          | false
-  cavity       | false
+  sealed       | false
   mold         | false
   casting      | true
   feeder       | true
 }
+
+// The results file has its own word for sealed space. Everywhere else, a cavity is shrinkage.
+pub Role is Json { sealed as "cavity" }
 
 // `share` is how much of the face's area counts, which is less than all of it on a slope.
 pub data CooledFace { cell: Size, face: Face, share: F64 }
@@ -42,7 +46,7 @@ pub fn Layout.new(job: Job) -> Layout {
 
   count = job.grid.cell_count()
   var layout = Layout {
-    roles: List.filled(count, Role.cavity),
+    roles: List.filled(count, Role.sealed),  // This lasts unless a region or the air reaches it.
     region_indexes: List<Size?>.filled(count, none),
     materials: List<Material?>.filled(count, none),
     start_enthalpy: List.filled(count, 0.0),
@@ -98,7 +102,8 @@ fn Layout.fill_region(edit self, job: Job, index: Size) {
     fail invalid_region(index, "{reason}, so check its temperature and \"{region.material}\"")
   }
 
-  cells = @cells_where(cell => @roles[cell] is :cavity and region.shape.contains(@grid.probe(cell)))
+  cells =
+    @cells_where(cell => @region_indexes[cell] is none and region.shape.contains(@grid.probe(cell)))
   if cells.is_empty() {
     fail invalid_region(index, "has no cell, as the grid is too coarse or later regions cover it")
   }
@@ -125,7 +130,7 @@ fn filling(job: Job, name: Str) -> (Role, Material)? {
 
 fn Layout.let_air_in(edit self) {
   edge = @cells_where(cell => Face.all.any(face => @is_exposed(cell, face)))
-  is_air = reachable(@grid.columns, @roles.map(role => role is :cavity), edge)
+  is_air = reachable(@grid.columns, @roles.map(role => role is :sealed), edge)
   for cell in 0..is_air.size {
     if is_air[cell] { @roles[cell] = :air }
   }

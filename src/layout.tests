@@ -19,10 +19,10 @@ test "a later region covers an earlier one" {
   expect Layout(job).roles == [:casting, :feeder, :mold]
 }
 
-test "faces are cooled where they meet open air, but not at the axis or in a sealed cavity" {
+test "faces are cooled where they meet open air, but not at the axis or in sealed space" {
   layout =
     Layout(Job { ..drawn([".F", "CC", ".C", "ss"]), cooling: Cooling { top: spray, side: spray } })
-  expect layout.roles[2] == :cavity and layout.roles[6] == :air
+  expect layout.roles[2] == :sealed and layout.roles[6] == :air
   expect layout.cooled_faces.map(cooled => "{cooled.cell} {cooled.face.name}")
     == ["1 outer", "3 outer", "4 top", "5 outer", "7 inner", "7 outer", "7 top"]
 }

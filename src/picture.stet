@@ -22,7 +22,7 @@ pub fn front_map(run: Simulation) -> Text {
   marks = cell_marks(run, cell => {
     if run.log.tracker.fed[cell] {
       '~'
-    } else if run.log.tracker.liquid[cell] {
+    } else if run.log.tracker.liquid_at_check[cell] {
       pocket_mark
     } else {
       '#'
@@ -76,7 +76,7 @@ fn cell_marks(run: Simulation, metal_mark: fn(Size) -> u8) -> List<u8> {
   List.filled_by(run.layout.roles.size, cell => match run.layout.roles[cell] {
     :casting | :feeder => metal_mark(cell)
     :mold => mold_mark
-    :air | :cavity => empty_mark
+    :air | :sealed => empty_mark
   })
 }
 

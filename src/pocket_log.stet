@@ -26,8 +26,9 @@ pub type PocketLog {
   pub readonly tracker: Tracker,
   pub readonly pockets: List<Pocket>,
 
-  // Which cells are liquid now. The tracker doesn't hear of a group until no more can join it.
-  pub readonly liquid: List<Bool>,
+  // The tracker's `liquid_at_check` lags this, as it doesn't hear of a group until no more can
+  // join it.
+  pub readonly liquid_now: List<Bool>,
   pub readonly open_group: Group?,
   pocket_time: F64,
 }
@@ -35,8 +36,8 @@ pub type PocketLog {
   claim @pockets.size == @tracker.reported.size
     and every at in 0..@pockets.size { is_pocket_of(@pockets[at], @tracker.reported[at]) }
   // Unless a group is open, the paths have been checked for the cells that are liquid now.
-  claim @liquid.size == @tracker.liquid.size
-  claim if @open_group is none { @tracker.liquid == @liquid }
+  claim @liquid_now.size == @tracker.liquid_at_check.size
+  claim if @open_group is none { @tracker.liquid_at_check == @liquid_now }
 
 pub spec fn is_pocket_of(pocket: Pocket, pool: Pool) -> Bool {
   pocket.cells == pool.cells and pocket.was_fed == pool.was_fed
@@ -58,7 +59,7 @@ pub spec fn is_fed_or_reported(log: PocketLog, first: Int, cell: Int) -> Bool {
 
 // Reports any liquid that's isolated from the beginning.
 pub fn PocketLog.new(layout: Layout, take liquid: List<Bool>, pocket_time: F64) -> PocketLog {
-  claim result.liquid == liquid and result.open_group is none
+  claim result.liquid_now == liquid and result.open_group is none
   claim result.tracker.columns == layout.grid.columns
   claim every cell in 0..layout.roles.size {
     result.tracker.feeder.has(cell) == (layout.roles[cell] is :feeder)
@@ -73,7 +74,7 @@ pub fn PocketLog.new(layout: Layout, take liquid: List<Bool>, pocket_time: F64) 
   var tracker = Tracker(layout.grid.columns, liquid.size, feeder)
   pools = tracker.update(liquid)
   pockets = pools.map(pool => measure(layout, pool, 0.0, cell => layout.start_enthalpy[cell]))
-  PocketLog { tracker, pockets, liquid, open_group: none, pocket_time }
+  PocketLog { tracker, pockets, liquid_now: liquid, open_group: none, pocket_time }
 }
 
 // Notes the cells that passed the cutoff in one step, earliest first. Paths are checked for each
@@ -86,27 +87,27 @@ pub fn PocketLog.note_step(
   on_check: fn(PocketLog, Group),
 ) {
   claim keeps_pockets(old self, self)
-  claim @liquid.size == (old @liquid).size
+  claim @liquid_now.size == (old @liquid_now).size
   claim @tracker.feeder == old @tracker.feeder and @tracker.columns == old @tracker.columns
 
   // No group stays open for longer than the tolerance.
   claim not @is_group_over(span.end.time)
 
   // A cell changes as its crossing says, and no other cell changes.
-  claim every cell in 0..@liquid.size {
+  claim every cell in 0..@liquid_now.size {
     if any crossing in crossings { crossing.cell == cell } {
       any crossing in crossings {
-        crossing.cell == cell and crossing.is_rising == @liquid[cell]
+        crossing.cell == cell and crossing.is_rising == @liquid_now[cell]
       }
     } else {
-      @liquid[cell] == (old @liquid)[cell]
+      @liquid_now[cell] == (old @liquid_now)[cell]
     }
   }
 
   // Fed liquid that stays liquid is still fed, or is in a new pocket.
-  claim every cell in 0..@liquid.size {
+  claim every cell in 0..@liquid_now.size {
     if (old @tracker.fed)[cell]
-        and (old @liquid)[cell]
+        and (old @liquid_now)[cell]
         and (every crossing in crossings { crossing.cell != cell }) {
       is_fed_or_reported(self, (old @pockets).size, cell)
     }
@@ -116,7 +117,7 @@ pub fn PocketLog.note_step(
     if @is_group_over(crossing.time) { @close_group(layout, on_check) }
     first_time = @open_group?.first_time else crossing.time
     @open_group = Group { first_time, last_time: crossing.time, span }
-    @liquid[crossing.cell] = crossing.is_rising
+    @liquid_now[crossing.cell] = crossing.is_rising
   }
 
   if @is_group_over(span.end.time) { @close_group(layout, on_check) }
@@ -129,11 +130,11 @@ fn PocketLog.is_group_over(self, time: F64) -> Bool {
 // Checks the paths, and adds a pocket for each pool that the open group has cut off. Then
 // `on_check` is shown the log as it stands at that group's moment.
 pub fn PocketLog.close_group(edit self, layout: Layout, on_check: fn(PocketLog, Group)) {
-  claim @open_group is none and @liquid == old @liquid
+  claim @open_group is none and @liquid_now == old @liquid_now
   claim @tracker.feeder == old @tracker.feeder and @tracker.columns == old @tracker.columns
   claim keeps_pockets(old self, self)
-  claim every cell in 0..@liquid.size {
-    if (old @tracker.fed)[cell] and @liquid[cell] {
+  claim every cell in 0..@liquid_now.size {
+    if (old @tracker.fed)[cell] and @liquid_now[cell] {
       is_fed_or_reported(self, (old @pockets).size, cell)
     }
   }
@@ -147,7 +148,7 @@ pub fn PocketLog.close_group(edit self, layout: Layout, on_check: fn(PocketLog, 
 
   group = @open_group.take() else return
   time = group.last_time
-  pools = @tracker.update(@liquid)
+  pools = @tracker.update(@liquid_now)
   @pockets.append(
     pools.map(pool => measure(layout, pool, time, cell => group.span.enthalpy_at(time, cell)))
   )

@@ -4,16 +4,20 @@ import ./paths { has_path, path_begins, paths_meet, reachable }
 pub type Tracker {
   pub readonly columns: Size,
   pub readonly feeder: List<Size>,
-  pub readonly liquid: List<Bool>,
+
+  // Which cells were liquid, and which were fed, when the paths were last checked.
+  pub readonly liquid_at_check: List<Bool>,
   pub readonly fed: List<Bool>,
 
   // Every pool that `update` has returned, in order.
   pub readonly reported: ProofOnly<List<Pool>>,
 }
-  claim @columns > 0 and @fed.size == @liquid.size
-  claim every cell in @feeder { cell < @liquid.size }
+  claim @columns > 0 and @fed.size == @liquid_at_check.size
+  claim every cell in @feeder { cell < @liquid_at_check.size }
   // A cell counts as fed exactly when it has a liquid path to the feeder.
-  claim every cell in 0..@liquid.size { @fed[cell] == has_path(@columns, @liquid, @feeder, cell) }
+  claim every cell in 0..@liquid_at_check.size {
+    @fed[cell] == has_path(@columns, @liquid_at_check, @feeder, cell)
+  }
 
 // Connected liquid that has no path to the feeder. If it never had one, `was_fed` is false.
 pub data Pool { cells: List<Size>, was_fed: Bool }
@@ -24,13 +28,13 @@ pub fn Tracker.new(columns: Size, cell_count: Size, take feeder: List<Size>) -> 
   require every cell in feeder { cell < cell_count }
 
   nothing = List.filled(cell_count, false)
-  Tracker { columns, feeder, liquid: nothing, fed: nothing, reported: proof_only([]) }
+  Tracker { columns, feeder, liquid_at_check: nothing, fed: nothing, reported: proof_only([]) }
 }
 
 // Records which cells are liquid now, and returns the pools that this change has cut off.
 pub fn Tracker.update(edit self, liquid: [Bool]) -> List<Pool> {
-  require liquid.size == @liquid.size
-  claim @liquid == liquid and @feeder == old @feeder and @columns == old @columns
+  require liquid.size == @liquid_at_check.size
+  claim @liquid_at_check == liquid and @feeder == old @feeder and @columns == old @columns
   claim @reported == old @reported + result
 
   // Nothing is reported that's solid, or that still has a path.
@@ -55,11 +59,11 @@ pub fn Tracker.update(edit self, liquid: [Bool]) -> List<Pool> {
   claim are_apart(result)
 
   // A pocket isn't reported again: each has liquid that was fed until now, or is all new.
-  claim every pool in result { is_news(pool, old @liquid, old @fed) }
+  claim every pool in result { is_news(pool, old @liquid_at_check, old @fed) }
 
   fed = reachable(@columns, liquid, @feeder)
   pools = new_pools(self, liquid, fed)
-  @liquid = liquid
+  @liquid_at_check = liquid
   @fed = fed
   @reported = proof_only(@reported + pools)
   pools
@@ -67,8 +71,8 @@ pub fn Tracker.update(edit self, liquid: [Bool]) -> List<Pool> {
 
 // Whether a cell is in one of the pools, or is joined to liquid that was already trapped.
 pub spec fn is_accounted_for(before: Tracker, liquid: [Bool], pools: [Pool], cell: Size) -> Bool {
-  (any pool in pools { pool.cells.has(cell) }) or any earlier in 0..before.liquid.size {
-    before.liquid[earlier]
+  (any pool in pools { pool.cells.has(cell) }) or any earlier in 0..before.liquid_at_check.size {
+    before.liquid_at_check[earlier]
       and not before.fed[earlier]
       and (earlier == cell or has_path(before.columns, liquid, [cell], earlier))
   }
@@ -105,7 +109,7 @@ pub spec fn is_news(pool: Pool, was_liquid: [Bool], was_fed: [Bool]) -> Bool {
 }
 
 fn new_pools(before: Tracker, liquid: [Bool], fed: [Bool]) -> List<Pool> {
-  require liquid.size == before.liquid.size and fed.size == liquid.size
+  require liquid.size == before.liquid_at_check.size and fed.size == liquid.size
   proved require every cell in 0..liquid.size {
     fed[cell] == has_path(before.columns, liquid, before.feeder, cell)
   }
@@ -126,7 +130,7 @@ fn new_pools(before: Tracker, liquid: [Bool], fed: [Bool]) -> List<Pool> {
     }
   }
 
-  claim every pool in result { is_news(pool, before.liquid, before.fed) }
+  claim every pool in result { is_news(pool, before.liquid_at_check, before.fed) }
 
   trapped = List.filled_by(liquid.size, cell => liquid[cell] and not fed[cell])
   var pools = List<Pool>()
@@ -137,7 +141,7 @@ fn new_pools(before: Tracker, liquid: [Bool], fed: [Bool]) -> List<Pool> {
       }
     }
 
-    invariant every pool in pools { is_news(pool, before.liquid, before.fed) }
+    invariant every pool in pools { is_news(pool, before.liquid_at_check, before.fed) }
     invariant every pool in pools { is_whole_body(before.columns, liquid, pool.cells) }
     invariant are_apart(pools)
 
@@ -162,13 +166,15 @@ fn new_pools(before: Tracker, liquid: [Bool], fed: [Bool]) -> List<Pool> {
     was_fed = cells.any(cell => before.fed[cell])
 
     // Otherwise an old pocket has only melted some of its wall.
-    if was_fed or not cells.any(cell => before.liquid[cell]) { pools.push(Pool { cells, was_fed }) }
+    if was_fed or not cells.any(cell => before.liquid_at_check[cell]) {
+      pools.push(Pool { cells, was_fed })
+    }
   }
 
   pools
 }
 
-pub fn Tracker.is_trapped(self, cell: Size) -> Bool { @liquid[cell] and not @fed[cell] }
+pub fn Tracker.is_trapped(self, cell: Size) -> Bool { @liquid_at_check[cell] and not @fed[cell] }
 
 pub fn marked_cells(marks: [Bool]) -> List<Size> {
   claim is_increasing(result)

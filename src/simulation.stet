@@ -25,9 +25,10 @@ pub type Simulation {
   liquid_level: F64,
 }
   // A cell counts as liquid exactly when it's metal, and the heat that's kept is above the cutoff.
-  claim @log.liquid.size == @layout.roles.size and @stepper.heat.enthalpy.size == @layout.roles.size
+  claim @log.liquid_now.size == @layout.roles.size
+    and @stepper.heat.enthalpy.size == @layout.roles.size
   claim every cell in 0..@layout.roles.size {
-    @log.liquid[cell]
+    @log.liquid_now[cell]
       == (@layout.roles[cell].is_metal and @stepper.heat.enthalpy[cell] > @liquid_level)
   }
   // Metal has a freezing time exactly when it's wholly solid.
@@ -103,8 +104,8 @@ pub fn Simulation.advance(edit self, until: F64) {
 
   // No pocket is lost or changed, and fed liquid never becomes trapped without a new one.
   claim keeps_pockets(old @log, @log)
-  claim every cell in 0..@log.liquid.size {
-    if (old @log).tracker.fed[cell] and (old @log).liquid[cell] and @log.liquid[cell] {
+  claim every cell in 0..@log.liquid_now.size {
+    if (old @log).tracker.fed[cell] and (old @log).liquid_now[cell] and @log.liquid_now[cell] {
       is_fed_or_reported(@log, (old @log).pockets.size, cell)
     }
   }

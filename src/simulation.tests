@@ -187,12 +187,12 @@ test "in any mold, the pockets of each step agree with its liquid fractions" (mo
     if run.log.open_group is some(group) {
       expect run.time() - group.first_time <= job.tolerances.pocket_time
     } else {
-      expect run.log.tracker.liquid == run.log.liquid
+      expect run.log.tracker.liquid_at_check == run.log.liquid_now
     }
 
     for cell in run.metal_cells {
       fraction = job.metal.liquid_fraction(run.stepper.heat.enthalpy[cell])
-      expect run.log.liquid[cell] == (fraction > job.liquid_cutoff)
+      expect run.log.liquid_now[cell] == (fraction > job.liquid_cutoff)
       expect (run.frozen_at[cell] is none) == (fraction > 0.0)
       if before.log.tracker.fed[cell] and run.log.tracker.is_trapped(cell) {
         expect pockets.count(pocket => pocket.cells.has(cell)) == 1
