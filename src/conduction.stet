@@ -1,6 +1,6 @@
 // The ways that heat can flow, between cells and out to the surroundings.
+import ./cooling { Conditions }
 import ./grid { Face }
-import ./job { Surface }
 import ./layout { CooledFace, Layout }
 import ./quantities { absolute_zero }
 
@@ -78,37 +78,37 @@ fn conductance(layout: Layout, enthalpy: [F64], cell: Size, face: Face) -> F64 {
 
 fn outlet(layout: Layout, enthalpy: F64, cooled: CooledFace, time: F64) -> Outlet {
   material = layout.materials[cooled.cell] else panic("only a filled cell is cooled")
-  surface =
+  conditions =
     layout.cooling.facing(cooled.face)?.at(time) else panic("an insulated face isn't cooled")
-  conductivity = material.conductivity(enthalpy, surface.ambient)
+  conductivity = material.conductivity(enthalpy, conditions.ambient)
   area = cooled.share * layout.grid.area(cooled.cell, cooled.face)
 
   // This is for a square meter of the surface, which the whole of the face conducts to.
   resistance = cooled.share * layout.grid.distance_to(cooled.face) / conductivity
-  skin = skin_temperature(surface, material.temperature(enthalpy), resistance)
-  film = film_coefficient(surface, skin)
+  skin = skin_temperature(conditions, material.temperature(enthalpy), resistance)
+  film = film_coefficient(conditions, skin)
   Outlet {
     cell: cooled.cell,
     conductance: area * film / (1.0 + film * resistance),
-    ambient: surface.ambient,
+    ambient: conditions.ambient,
   }
 }
 
 // Convection and radiation together, per square meter and per kelvin above the ambient.
-fn film_coefficient(surface: Surface, skin: F64) -> F64 {
+fn film_coefficient(conditions: Conditions, skin: F64) -> F64 {
   hot = skin - absolute_zero
-  cold = surface.ambient - absolute_zero
-  radiation = surface.emissivity * stefan_boltzmann * (hot * hot + cold * cold) * (hot + cold)
-  surface.heat_transfer + radiation
+  cold = conditions.ambient - absolute_zero
+  radiation = conditions.emissivity * stefan_boltzmann * (hot * hot + cold * cold) * (hot + cold)
+  conditions.heat_transfer + radiation
 }
 
 // Finds by bisection the temperature at which a face sheds just what its cell conducts to it.
 // Radiating at the cell's own temperature would overcool a poor conductor such as sand.
-fn skin_temperature(surface: Surface, center: F64, resistance: F64) -> F64 {
-  var low = min(center, surface.ambient), high = max(center, surface.ambient)
+fn skin_temperature(conditions: Conditions, center: F64, resistance: F64) -> F64 {
+  var low = min(center, conditions.ambient), high = max(center, conditions.ambient)
   for _ in 0..24 {
     skin = (low + high) / 2.0
-    shed = film_coefficient(surface, skin) * (skin - surface.ambient)
+    shed = film_coefficient(conditions, skin) * (skin - conditions.ambient)
     if shed * resistance > center - skin { high = skin } else { low = skin }
   }
 

@@ -1,7 +1,7 @@
 import math { pi }
 import ./gauge { Setting, measured_area }
 import ./grid { Face, Grid }
-import ./job { Change, Cooling, Job }
+import ./job { Change, Cooling, Job, Surface }
 import ./materials { MoldMaterial }
 import ./samples { drawn, sand, spray }
 import ./shapes { Shape, Sphere }

@@ -1,3 +1,5 @@
+import ./cooling { Conditions, Schedule }
+
 const wheel: [u8] = embed "../examples/wheel.json"
 
 fn parse_refusal(text: Str) -> Text {
@@ -81,15 +83,22 @@ test "a change has a surface's fields and ranges, and no changes of its own" {
   expect refusal_of_changes("\{ {fields} }").contains(complaint)
 }
 
+test "of two mistakes in a surface or a change, the first in the file is named" {
+  expect wheel_refusal(open_top, `"heat_transfer": -1, "zinc": 0,`)
+    == `"cooling.top.heat_transfer": must be 0 or more`
+  expect refusal_of_changes(`{ "ambient": -300, "heat_transfer": 5, "at": 0 }`)
+    == `"cooling.top.changes[0].ambient": must be -273.15 or more`
+}
+
 test "a surface has each change's values from its time on, and carries nothing over" {
   spray = `{ "at": 100, "ambient": 15, "heat_transfer": 900, "emissivity": 0.5 }`
   job = parse(wheel.utf8_lossy().replace(open_top, with_changes("{cover_at("90")}, {spray}")))
-  top = job.cooling.top else panic("no top was read")
+  top = Schedule(job.cooling.top else panic("no top was read"), job.time.end)
   expect top.at(each(0.0, 89.999))
-    == Surface { ambient: 25.0, heat_transfer: 12.0, emissivity: 0.8 }
-  expect top.at(each(90.0, 99.999)) == Surface { ambient: 25.0, heat_transfer: 5.0 }
+    == Conditions { ambient: 25.0, heat_transfer: 12.0, emissivity: 0.8 }
+  expect top.at(each(90.0, 99.999)) == Conditions { ambient: 25.0, heat_transfer: 5.0 }
   expect top.at(each(100.0, 1e9))
-    == Surface { ambient: 15.0, heat_transfer: 900.0, emissivity: 0.5 }
+    == Conditions { ambient: 15.0, heat_transfer: 900.0, emissivity: 0.5 }
 }
 
 test "a field or a mold material that's given twice is refused" {

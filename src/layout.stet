@@ -1,7 +1,8 @@
 // Draws a job's regions on its grid.
 import json { Json }
+import ./cooling { Schedules }
 import ./grid { Face, Grid }
-import ./job { Cooling, InvalidJob, Job }
+import ./job { InvalidJob, Job }
 import ./materials { Material, Metal }
 import ./paths { reachable }
 
@@ -32,7 +33,7 @@ pub data Layout {
   contact_shares: Map<(Size, Face), F64>,
   grid: Grid,
   metal: Metal,
-  cooling: Cooling,  // This has only the changes that come before the end time.
+  cooling: Schedules,  // This has only the changes that come before the end time.
 }
 
 pub fn Layout.new(job: Job) -> Layout {
@@ -54,7 +55,7 @@ pub fn Layout.new(job: Job) -> Layout {
     contact_shares: Map(),
     grid: job.grid,
     metal: job.metal,
-    cooling: job.cooling.before(job.time.end),
+    cooling: Schedules(job.cooling, job.time.end),
   }
 
   // A later region covers an earlier one, so it gets the first choice of cells.

@@ -170,8 +170,8 @@ pub fn Simulation.is_frozen_for_good(self) -> Bool {
 
   // No face's surroundings are above the solidus, now or at any later time.
   claim every face: Face, later: F64 {
-    if result and later >= @time() and @layout.cooling.facing(face) is some(surface) {
-      surface.at(later).ambient <= @layout.metal.solidus
+    if result and later >= @time() and @layout.cooling.facing(face) is some(schedule) {
+      schedule.at(later).ambient <= @layout.metal.solidus
     }
   }
 
