@@ -69,31 +69,6 @@ pub fn Grid.volume(self, cell: Size) -> F64 { @area(cell, :top) * @cell_height()
 
 pub fn Grid.total_volume(self, cells: [Size]) -> F64 { cells.sum(cell => @volume(cell)) }
 
-// The ends of a straight line of faces.
-pub data Wall { start: Point, end: Point }
-
-// The line that a cell's face is in, as far as the cells beside it pass a test.
-pub fn Grid.wall(self, cell: Size, face: Face, goes_on: fn(Size) -> Bool) -> Wall {
-  ways = if face is :inner | :outer { [Face.bottom, Face.top] } else { [Face.inner, Face.outer] }
-  ends = ways.map(way => {
-    var last = cell
-    while @neighbor(last, way) is some(next) and goes_on(next) { last = next }
-    last
-  })
-
-  Extent { inner_radius, outer_radius, bottom, top } = @extent(ends) else panic("a wall has ends")
-  Wall {
-    start: Point {
-      r: if face is :outer { outer_radius } else { inner_radius },
-      z: if face is :top { top } else { bottom },
-    },
-    end: Point {
-      r: if face is :inner { inner_radius } else { outer_radius },
-      z: if face is :bottom { bottom } else { top },
-    },
-  }
-}
-
 // The mean radius and height of some cells, weighted by volume.
 pub fn Grid.mean_position(self, cells: [Size]) -> Point {
   require not cells.is_empty()

@@ -1,10 +1,12 @@
 // Draws a job's regions on its grid.
 import json { Json }
+import ./areas { Coverage }
 import ./cooling { Schedules }
 import ./grid { Face, Grid }
 import ./job { InvalidJob, Job }
 import ./materials { Material, Metal }
 import ./paths { reachable }
+import ./shape_checks { fits_in, has_crossing_edges }
 
 // Air is open to the surroundings. Sealed space is empty too, but isn't open, and carries no heat.
 pub table Role | is_metal: Bool {
@@ -21,10 +23,9 @@ pub Role is Json { sealed as "cavity" }
 // `share` is how much of the face's area counts, which is less than all of it on a slope.
 pub data CooledFace { cell: Size, face: Face, share: F64 }
 
-// The first four lists have an item for each cell.
+// The first three lists have an item for each cell.
 pub data Layout {
   roles: List<Role>,
-  region_indexes: List<Size?>,
   materials: List<Material?>,
   start_enthalpy: List<F64>,
   cooled_faces: List<CooledFace>,
@@ -48,7 +49,6 @@ pub fn Layout.new(job: Job) -> Layout {
   count = job.grid.cell_count()
   var layout = Layout {
     roles: List.filled(count, Role.sealed),  // This lasts unless a region or the air reaches it.
-    region_indexes: List<Size?>.filled(count, none),
     materials: List<Material?>.filled(count, none),
     start_enthalpy: List.filled(count, 0.0),
     cooled_faces: [],
@@ -58,8 +58,14 @@ pub fn Layout.new(job: Job) -> Layout {
     cooling: Schedules(job.cooling, job.time.end),
   }
 
+  var coverage = Coverage {
+    grid: job.grid,
+    shapes: job.regions.map(region => region.shape),
+    shape_indexes: List<Size?>.filled(count, none),
+  }
+
   // A later region covers an earlier one, so it gets the first choice of cells.
-  for index in reverse 0..job.regions.size { layout.fill_region(job, index) }
+  for index in reverse 0..job.regions.size { layout.fill_region(job, index, edit coverage) }
   for role in [Role.casting, Role.feeder] {
     if not layout.roles.has(role) {
       fail InvalidJob { message: "\"regions\": needs one whose material is \"{role.name}\"" }
@@ -67,8 +73,8 @@ pub fn Layout.new(job: Job) -> Layout {
   }
 
   layout.let_air_in()
-  layout.cool_exposed_faces(job)
-  layout.find_contacts(job)
+  layout.cool_exposed_faces(coverage)
+  layout.find_contacts(coverage)
   layout
 }
 
@@ -88,12 +94,12 @@ pub fn Layout.metal_cells(self) -> List<Size> {
   @cells_where(cell => @roles[cell].is_metal)
 }
 
-fn Layout.fill_region(edit self, job: Job, index: Size) {
+fn Layout.fill_region(edit self, job: Job, index: Size, edit coverage: Coverage) {
   region = job.regions[index]
   (role, material) = filling(job, region.material)
     else fail invalid_region(index, "no material is named \"{region.material}\"")
-  if not region.shape.fits_in(@grid) { fail invalid_region(index, "reaches outside the grid") }
-  if region.shape.has_crossing_edges() {
+  if not fits_in(region.shape, @grid) { fail invalid_region(index, "reaches outside the grid") }
+  if has_crossing_edges(region.shape) {
     fail invalid_region(index, "has edges that cross, so check the order of its corners")
   }
 
@@ -103,15 +109,16 @@ fn Layout.fill_region(edit self, job: Job, index: Size) {
     fail invalid_region(index, "{reason}, so check its temperature and \"{region.material}\"")
   }
 
-  cells =
-    @cells_where(cell => @region_indexes[cell] is none and region.shape.contains(@grid.probe(cell)))
+  cells = @cells_where(
+    cell => coverage.shape_indexes[cell] is none and region.shape.contains(@grid.probe(cell))
+  )
   if cells.is_empty() {
     fail invalid_region(index, "has no cell, as the grid is too coarse or later regions cover it")
   }
 
   for cell in cells {
     @roles[cell] = role
-    @region_indexes[cell] = index
+    coverage.shape_indexes[cell] = index
     @materials[cell] = material
     @start_enthalpy[cell] = enthalpy
   }
@@ -142,42 +149,25 @@ fn Layout.is_exposed(self, cell: Size, face: Face) -> Bool {
   @roles[other] is :air
 }
 
-fn Layout.cool_exposed_faces(edit self, job: Job) {
+fn Layout.cool_exposed_faces(edit self, coverage: Coverage) {
   for cell in @cells_where(each => @materials[each] is not none) {
     for face in Face.all {
       if @cooling.facing(face) is not none and @is_exposed(cell, face) {
-        share = @surface_share(job, cell, face)
+        share = coverage.area_share(cell, face)
         @cooled_faces.push(CooledFace { cell, face, share })
       }
     }
   }
 }
 
-fn Layout.find_contacts(edit self, job: Job) {
+fn Layout.find_contacts(edit self, coverage: Coverage) {
   for cell in 0..@roles.size {
     for face in [Face.outer, Face.top] {
       other = @grid.neighbor(cell, face) else continue
       (near, far) = (@roles[cell], @roles[other])
       if (near.is_metal and far is :mold) or (near is :mold and far.is_metal) {
-        @contact_shares[(cell, face)] = @surface_share(job, cell, face)
+        @contact_shares[(cell, face)] = coverage.area_share(cell, face)
       }
     }
   }
-}
-
-// The surface between two regions is that of the later one, which covers the other.
-fn Layout.surface_share(self, job: Job, cell: Size, face: Face) -> F64 {
-  own = @region_indexes[cell] else panic("only a filled cell has a surface")
-  beyond = @region_beyond(cell, face)
-  job.regions[max(own, beyond else own)].shape.surface_share(@grid, cell, face, () => {
-    @grid.wall(
-      cell,
-      face,
-      next => @region_indexes[next] == own and @region_beyond(next, face) == beyond,
-    )
-  })
-}
-
-fn Layout.region_beyond(self, cell: Size, face: Face) -> Size? {
-  @region_indexes[try @grid.neighbor(cell, face)]
 }

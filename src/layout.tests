@@ -1,7 +1,8 @@
 import ./grid { Grid }
 import ./job { Cooling, Region }
+import ./polygons { Corners }
 import ./samples { drawn, region_of, round_region, sand, spray }
-import ./shapes { Corners, Cylinder, Shape, Sphere }
+import ./shapes { Cylinder, Shape, Sphere }
 
 fn layout_refusal(job: Job) -> Text {
   _ = Layout(job) catch e { return e.message }

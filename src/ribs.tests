@@ -4,9 +4,10 @@ import ./gauge { Setting, measured_area }
 import ./grid { Grid }
 import ./job { Cooling, Job, Region, Surface, Timing }
 import ./materials { MoldMaterial }
+import ./polygons { Corners }
 import ./quantities { NonNegative }
 import ./samples { aluminum, finished, round_region }
-import ./shapes { Corners, Cylinder, Shape }
+import ./shapes { Cylinder, Shape }
 
 const smooth_bar = Shape.cylinder(Cylinder { radius: 0.02, bottom: 0.0, top: 0.06 })
 

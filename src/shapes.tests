@@ -1,3 +1,5 @@
+import ./grid { Grid }
+
 const unit_cells = Grid { radius: 4.0, height: 4.0, columns: 4, rows: 4 }
 
 // The rows go from the bottom up.
@@ -18,16 +20,4 @@ test "a polygon may be concave, go either way round, and have a corner level wit
   notched: Corners = [(0.0, 0.0), (4.0, 0.0), (1.0, 1.5), (4.0, 4.0), (0.0, 4.0)]
   expect covered(:polygon(notched)) == "###. #... ##.. ###."
   expect covered(:polygon(notched.reversed())) == covered(:polygon(notched))
-}
-
-test "a shape may touch the grid's edge, but not cross it" {
-  grid = Grid { radius: 0.1, height: 0.3, columns: 1, rows: 1 }
-  expect Shape.sphere(Sphere { radius: 0.1, center_height: 0.2 }).fits_in(grid)
-  expect not Shape.sphere(Sphere { radius: 0.1, center_height: each(0.09, 0.21) }).fits_in(grid)
-  expect Shape.cylinder(Cylinder { radius: 0.1, bottom: 0.0, top: 0.3 }).fits_in(grid)
-  expect not Shape.cylinder(Cylinder { radius: 0.11, bottom: 0.0, top: 0.3 }).fits_in(grid)
-  expect not Shape.polygon([(0.0, 0.0), (0.1, 0.0), (0.0, 0.31)]).fits_in(grid)
-  expect not Shape.cylinder(Cylinder { radius: 0.1, bottom: 0.0, top: 0.31 }).fits_in(grid)
-  expect not Shape.sphere(Sphere { radius: 0.11, center_height: 0.15 }).fits_in(grid)
-  expect not Shape.polygon([(0.0, 0.0), (0.11, 0.0), (0.0, 0.3)]).fits_in(grid)
 }
