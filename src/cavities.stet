@@ -1,7 +1,7 @@
 // Follows a run's steps and its checks of the paths, to find the cavities that shrinkage leaves. It
 // only reads them, so it can't change the heat or the pockets.
 import ./crossings { Instant }
-import ./feeding { Hollows, Melt, Volume }
+import ./feeding { Hollows, Melt, Volume, all_that_is_left }
 import ./grid { Extent }
 import ./layout { Layout }
 import ./paths
@@ -45,33 +45,27 @@ pub fn Cavities.new(layout: Layout, log: PocketLog) -> Cavities {
 
 // Call this when the log has just checked the paths for a group.
 pub fn Cavities.note_check(edit self, layout: Layout, log: PocketLog, group: Group) {
-  @catch_up(layout, group.span.start.time)
+  @catch_up(layout, group)
   @cool(layout, cell => group.span.enthalpy_at(group.last_time, cell))
 
   // Cells that have fallen to the cutoff freeze all that they hold before they leave their body.
-  for body in @bodies {
-    edit hollows = if body.pocket is some(at) { @pockets[at] } else { @pipe }
-    @melt.freeze(body.tiers, edit hollows, cell => if log.liquid_now[cell] {
-      0.0
-    } else {
-      F64.infinity()
-    })
-  }
-
+  @freeze_bodies((cell, _) => if log.liquid_now[cell] { 0.0 } else { all_that_is_left })
   @find_bodies(layout, log)
 }
 
 // Call this when the log has noted a step, with the end of that step.
 pub fn Cavities.note_step(edit self, layout: Layout, log: PocketLog, take end: Instant) {
   @waiting.push_back(end)
-  @catch_up(layout, log.open_group?.span.start.time else F64.infinity())
+  @catch_up(layout, log.open_group)
 }
 
 // Call this when no step will follow, and the last group has been checked.
-pub fn Cavities.finish(edit self, layout: Layout) { @catch_up(layout, F64.infinity()) }
+pub fn Cavities.finish(edit self, layout: Layout) { @catch_up(layout, none) }
 
-fn Cavities.catch_up(edit self, layout: Layout, until: F64) {
-  while @waiting.first() is some(next) and next.time <= until {
+// Cools to the end of each waiting step, or just of those that ended before a group's own step.
+fn Cavities.catch_up(edit self, layout: Layout, next_group: Group?) {
+  while @waiting.first() is some(next) {
+    if next_group is some(group) and next.time > group.span.start.time { return }
     end = @waiting.remove(0)
     @cool(layout, cell => end.enthalpy[cell])
   }
@@ -79,12 +73,18 @@ fn Cavities.catch_up(edit self, layout: Layout, until: F64) {
 
 // Grows each cell's solid by any fall of its liquid fraction below its lowest so far.
 fn Cavities.cool(edit self, layout: Layout, enthalpy: fn(Size) -> F64) {
+  @freeze_bodies((cell, edit lowest) => {
+    fraction = min(layout.metal.liquid_fraction(enthalpy(cell)), lowest)
+    layout.grid.volume(cell) * (replace(edit lowest, fraction) - fraction)
+  })
+}
+
+// The cavity that forms in each body goes to its pocket, or to the pipe if it's fed. `growth` is
+// given a cell and its lowest liquid fraction so far, and returns the solid that it gains.
+fn Cavities.freeze_bodies(edit self, growth: fn(Size, edit F64) -> Volume) {
   for body in @bodies {
     edit hollows = if body.pocket is some(at) { @pockets[at] } else { @pipe }
-    @melt.freeze(body.tiers, edit hollows, cell => {
-      fraction = min(layout.metal.liquid_fraction(enthalpy(cell)), @lowest_fraction[cell])
-      layout.grid.volume(cell) * (replace(edit @lowest_fraction[cell], fraction) - fraction)
-    })
+    @melt.freeze(body.tiers, edit hollows, cell => growth(cell, edit @lowest_fraction[cell]))
   }
 }
 

@@ -1,5 +1,3 @@
-const everything = F64.infinity()
-
 // A body that has one tier in each row.
 fn stacked(rows: List<List<Size>>) -> List<Tier> {
   List.filled_by(rows.size, row => {
@@ -54,13 +52,14 @@ test "two wells share the neck above them, and then each has only its own liquid
 }
 
 test "a cell that runs dry leaves the shrinkage of the liquid that it used" {
-  growth = each(9.5, 10.0, everything)
+  growth = each(9.5, 10.0, all_that_is_left)
   expect frozen([[0]], [10.0], [growth]) == [(0.0, 2.0)]
   expect frozen([[0], [1]], [10.0, 0.5], [growth, 0.0]) == [(0.0, 1.6), (0.0, 0.5)]
 }
 
 test "cells that freeze at once do so lowest first, so the cavity is at the top" {
-  expect frozen([[0], [1]], [8.0, 8.0], [everything, everything]) == [(0.0, none), (0.0, 3.2)]
+  expect frozen([[0], [1]], [8.0, 8.0], [all_that_is_left, all_that_is_left])
+    == [(0.0, none), (0.0, 3.2)]
 }
 
 type Count = Int where 1 <= it <= 200
@@ -72,7 +71,7 @@ test "a feeder that holds exactly enough leaves no trace of cavity below it" (
   volume = F64(size) / 7e6
   var melt = Melt(0.3, [7.0 * volume, 3.0 * volume]), hollows = Hollows()
   for turn in 0..=turns {
-    growth = if turn < turns { 5.0 * volume / F64(turns) } else { everything }
+    growth = if turn < turns { 5.0 * volume / F64(turns) } else { all_that_is_left }
     melt.freeze(stacked([[0], [1]]), edit hollows, cell => if cell == 0 { growth } else { 0.0 })
   }
 
@@ -93,7 +92,7 @@ test "however a body freezes, it leaves the shrinkage of its liquid and no cell 
     melt.freeze(tiers, edit hollows, cell => F64(growth[cell]) / 30.0)
   }
 
-  melt.freeze(tiers, edit hollows, _ => everything)
+  melt.freeze(tiers, edit hollows, _ => all_that_is_left)
 
   expect melt.liquid.all(liquid => liquid == 0.0)
   expect hollows.values().sum().is_near(shrinkage * start.sum(), shrinkage * 1e-8)
