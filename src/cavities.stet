@@ -59,8 +59,11 @@ pub fn Cavities.note_step(edit self, layout: Layout, log: PocketLog, take end: I
   @catch_up(layout, log.open_group)
 }
 
-// Call this when no step will follow, and the last group has been checked.
-pub fn Cavities.finish(edit self, layout: Layout) { @catch_up(layout, none) }
+// Call this when no step will follow, and the log has closed its last group, if it had one open.
+pub fn Cavities.finish(edit self, layout: Layout, log: PocketLog, last_group: Group?) {
+  if last_group is some(group) { @note_check(layout, log, group) }
+  @catch_up(layout, none)
+}
 
 // Cools to the end of each waiting step, or just of those that ended before a group's own step.
 fn Cavities.catch_up(edit self, layout: Layout, next_group: Group?) {

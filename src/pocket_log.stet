@@ -78,7 +78,8 @@ pub fn PocketLog.new(layout: Layout, take liquid: List<Bool>, pocket_time: F64) 
 }
 
 // Notes the cells that passed the cutoff in one step, earliest first. Paths are checked for each
-// group, since a pocket may form and freeze within the step.
+// group, since a pocket may form and freeze within the step. After each check, `on_check` is
+// shown the log as it stands at that group's moment.
 pub fn PocketLog.note_step(
   edit self,
   layout: Layout,
@@ -114,22 +115,31 @@ pub fn PocketLog.note_step(
   }
 
   for crossing in crossings {
-    if @is_group_over(crossing.time) { @close_group(layout, on_check) }
+    @close_group_if_over(layout, crossing.time, on_check)
     first_time = @open_group?.first_time else crossing.time
     @open_group = Group { first_time, last_time: crossing.time, span }
     @liquid_now[crossing.cell] = crossing.is_rising
   }
 
-  if @is_group_over(span.end.time) { @close_group(layout, on_check) }
+  @close_group_if_over(layout, span.end.time, on_check)
+}
+
+fn PocketLog.close_group_if_over(
+  edit self,
+  layout: Layout,
+  time: F64,
+  on_check: fn(PocketLog, Group),
+) {
+  if @is_group_over(time) and @close_group(layout) is some(group) { on_check(self, group) }
 }
 
 fn PocketLog.is_group_over(self, time: F64) -> Bool {
   @open_group is some(group) and time - group.first_time > @pocket_time
 }
 
-// Checks the paths, and adds a pocket for each pool that the open group has cut off. Then
-// `on_check` is shown the log as it stands at that group's moment.
-pub fn PocketLog.close_group(edit self, layout: Layout, on_check: fn(PocketLog, Group)) {
+// Checks the paths, and adds a pocket for each pool that the open group has cut off. Returns that
+// group, or none if there wasn't one.
+pub fn PocketLog.close_group(edit self, layout: Layout) -> Group? {
   claim @open_group is none and @liquid_now == old @liquid_now
   claim @tracker.feeder == old @tracker.feeder and @tracker.columns == old @tracker.columns
   claim keeps_pockets(old self, self)
@@ -146,14 +156,14 @@ pub fn PocketLog.close_group(edit self, layout: Layout, on_check: fn(PocketLog, 
       and identical(pocket.volume, layout.grid.total_volume(pocket.cells))
   }
 
-  group = @open_group.take() else return
+  group = try @open_group.take()
   time = group.last_time
   pools = @tracker.update(@liquid_now)
   @pockets.append(
     pools.map(pool => measure(layout, pool, time, cell => group.span.enthalpy_at(time, cell)))
   )
 
-  on_check(self, group)
+  group
 }
 
 fn measure(layout: Layout, pool: Pool, time: F64, enthalpy: fn(Size) -> F64) -> Pocket {

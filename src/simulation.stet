@@ -145,11 +145,8 @@ pub fn Simulation.finish(edit self) {
   claim @log.open_group is none and keeps_pockets(old @log, @log)
   claim identical(@stepper, old @stepper)
 
-  @log.close_group(@layout, (log, group) => {
-    if edit @cavities is some(cavities) { cavities.note_check(@layout, log, group) }
-  })
-
-  if edit @cavities is some(cavities) { cavities.finish(@layout) }
+  last_group = @log.close_group(@layout)
+  if edit @cavities is some(cavities) { cavities.finish(@layout, @log, last_group) }
 }
 
 // This is none for an empty cell.
