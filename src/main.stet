@@ -23,6 +23,9 @@ data Options {
 
 Options is cli.Cli { job as "JOB" }
 
+// How many reports and pockets have been printed, and the time of the latest front.
+type Progress { reports: Int = 0, pockets: Size = 0, front_time: F64? = none }
+
 // Runs to the end, printing each pocket as it forms and the front at each report time.
 fn follow(edit run: Simulation, timing: Timing, show_front: fn(Simulation)) -> Ending {
   // However the run ends, its last cells have had their paths checked.
@@ -32,33 +35,44 @@ fn follow(edit run: Simulation, timing: Timing, show_front: fn(Simulation)) -> E
   claim before Simulation.advance(_, _) { Simulation.advance never failed }
   claim (result is :stopped(_)) == Simulation.advance failed _
 
-  var reports = 0, pockets_shown: Size = 0
+  var shown = Progress {}
+  ending = take_steps(edit run, timing, edit shown, show_front)
+
+  // A run that stops at a report time has shown its last front already. But that row is out of date
+  // if a group is open, since finishing checks the paths for its cells.
+  is_last_front_shown = shown.front_time == run.time() and run.log.open_group is none
+  run.finish()
+  print_new_pockets(run, edit shown)
+  if not is_last_front_shown { show_front(run) }
+  _ = Stdout.flush()
+  ending
+}
+
+// Prints what's due before each step, and returns once there's no step left to take.
+fn take_steps(
+  edit run: Simulation,
+  timing: Timing,
+  edit shown: Progress,
+  show_front: fn(Simulation),
+) -> Ending {
   loop {
-    ending = run.ending(timing.end)
-    if ending is not none { run.finish() }
-    print_new_pockets(run, edit pockets_shown)
-    is_report_due = run.time() >= timing.report_time(reports)
-    if is_report_due or ending is not none {
+    if run.ending(timing.end) is some(ending) { return ending }
+    print_new_pockets(run, edit shown)
+    if run.time() >= timing.report_time(shown.reports) {
       show_front(run)
-      reports += 1
+      shown.front_time = run.time()
+      shown.reports += 1
     }
 
     _ = Stdout.flush()  // Lost output is reported when the program exits.
-    if ending is some(reason) { return reason }
-    run.advance(timing.report_time(reports)) catch rejected {
-      is_front_shown = is_report_due and run.log.open_group is none
-      run.finish()
-      print_new_pockets(run, edit pockets_shown)
-      if not is_front_shown { show_front(run) }
-      return :stopped(rejected.step)
-    }
+    run.advance(timing.report_time(shown.reports)) catch rejected { return :stopped(rejected.step) }
   }
 }
 
-fn print_new_pockets(run: Simulation, edit shown: Size) {
-  for pocket in run.log.pockets[shown..] {
-    shown += 1
-    Console.print(report.pocket_lines(shown, pocket))
+fn print_new_pockets(run: Simulation, edit shown: Progress) {
+  for pocket in run.log.pockets[shown.pockets..] {
+    shown.pockets += 1
+    Console.print(report.pocket_lines(shown.pockets, pocket))
   }
 }
 
