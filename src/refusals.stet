@@ -4,15 +4,15 @@ import json
 
 pub fn explain(error: json.Error, text: Str) -> Text {
   if error.path.is_empty() { return "{error}" }
+  place = error.path + (line_detail(error) else "")
+  "\"{place}\": {error.reason}{shape_detail(error.path, text) else ""}"
+}
 
-  // Where the library hides a name, it gives the line, and that still helps.
-  line = if error.logged_path().cut_text(", line ").1 is some(number) {
-    ", line {number}"
-  } else {
-    ""
-  }
-
-  "\"{error.path}{line}\": {error.reason}{shape_detail(error.path, text) else ""}"
+// Where the library's path for logs hides a name, it ends with the line, and that still helps. This
+// relies on its form, which is as in `mold_materials.*.density, line 10`.
+fn line_detail(error: json.Error) -> Text? {
+  (_, number) = error.logged_path().cut_text(", line ")
+  ", line {try number}"
 }
 
 // The path lacks the faulty name if a shape is only a word, or has a second field.
