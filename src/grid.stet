@@ -91,3 +91,25 @@ pub fn Grid.extent(self, cells: [Size]) -> Extent? {
     top: F64((try rows.max()) + 1) * @cell_height(),
   }
 }
+
+// Of the first `count` cells, those that pass a test.
+pub fn cells_where(count: Size, test: fn(Size) -> Bool) -> List<Size> {
+  claim is_increasing(result)
+  claim every cell in result { cell < count and test(cell) }
+  claim every cell in 0..count {
+    if test(cell) { result.has(cell) }
+  }
+
+  var cells = List<Size>()
+  for cell in 0..count {
+    if test(cell) { cells.push(cell) }
+  }
+
+  cells
+}
+
+pub spec fn is_increasing(cells: [Size]) -> Bool {
+  every later in 0..cells.size {
+    every earlier in 0..later { cells[earlier] < cells[later] }
+  }
+}

@@ -2,7 +2,7 @@
 import json { Json }
 import ./areas { Coverage }
 import ./cooling { Schedules }
-import ./grid { Face, Grid }
+import ./grid { Face, Grid, cells_where }
 import ./job { InvalidJob, Job }
 import ./materials { Material, Metal }
 import ./paths { reachable }
@@ -79,12 +79,7 @@ pub fn Layout.new(job: Job) -> Layout {
 }
 
 pub fn Layout.cells_where(self, test: fn(Size) -> Bool) -> List<Size> {
-  var cells = List<Size>()
-  for cell in 0..@roles.size {
-    if test(cell) { cells.push(cell) }
-  }
-
-  cells
+  cells_where(@roles.size, test)
 }
 
 pub fn Layout.metal_cells(self) -> List<Size> {

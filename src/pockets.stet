@@ -1,4 +1,5 @@
 // Decides which liquid is fed, and notices when some is cut off.
+import ./grid { cells_where, is_increasing }
 import ./paths { has_path, path_begins, paths_meet, reachable }
 
 pub type Tracker {
@@ -85,12 +86,6 @@ pub spec fn is_whole_body(columns: Int, liquid: [Bool], cells: [Size]) -> Bool {
   }
 }
 
-pub spec fn is_increasing(cells: [Size]) -> Bool {
-  every later in 0..cells.size {
-    every earlier in 0..later { cells[earlier] < cells[later] }
-  }
-}
-
 pub spec fn are_apart(pools: [Pool]) -> Bool {
   every later in 0..pools.size {
     every earlier in 0..later {
@@ -148,7 +143,8 @@ fn new_pools(before: Tracker, liquid: [Bool], fed: [Bool]) -> List<Pool> {
     if not trapped[seed] or before.is_trapped(seed) { continue }
     if pools.any(pool => pool.cells.has(seed)) { continue }
 
-    cells = marked_cells(reachable(before.columns, liquid, [seed]))
+    is_joined = reachable(before.columns, liquid, [seed])
+    cells = cells_where(liquid.size, cell => is_joined[cell])
 
     // The seed has no path to the feeder and is in no pool, so that's true of its whole body.
     proof path_begins(before.columns, liquid, [seed], seed)
@@ -175,21 +171,6 @@ fn new_pools(before: Tracker, liquid: [Bool], fed: [Bool]) -> List<Pool> {
 }
 
 pub fn Tracker.is_trapped(self, cell: Size) -> Bool { @liquid_at_check[cell] and not @fed[cell] }
-
-pub fn marked_cells(marks: [Bool]) -> List<Size> {
-  claim is_increasing(result)
-  claim every cell in result { cell < marks.size and marks[cell] }
-  claim every cell in 0..marks.size {
-    if marks[cell] { result.has(cell) }
-  }
-
-  var cells = List<Size>()
-  for cell, is_marked in marks {
-    if is_marked { cells.push(cell) }
-  }
-
-  cells
-}
 
 // A seed that's outside a whole body has no path into it.
 proof fn bodies_are_apart(columns: Int, liquid: [Bool], body: [Size], seed: Size) {
