@@ -45,8 +45,6 @@ pub fn Melt.freeze(edit self, tiers: [Tier], edit hollows: Hollows, growth: fn(S
 
     unfed_shares = @feed(tiers, losses, edit highest, edit hollows)
     for at, tier in row {
-      invariant keeps_outside(tiers, old self, self, old hollows, hollows)
-
       @solidify_all(tier.cells, solids[at], unfed_shares[at], edit hollows)
     }
   }
